@@ -1,0 +1,63 @@
+// One gateway's counts, by bank and minute. A gateway revises a minute as its pending results come
+// in, and each revision holds the whole minute, so it replaces the ones before it.
+import ./period { Minute, Period }
+import ./tally { Tally }
+
+pub data Slot { bank: Text, minute: Minute }
+pub data Entry { revision: Size, tally: Tally }
+
+pub type Ledger { pub readonly entries: Map<Slot, Entry> = Map() }
+
+pub fn Ledger.new() -> Ledger { Ledger {} }
+
+pub fn Ledger.record(edit self, slot: Slot, entry: Entry) {
+  // The slot holds its latest revision alone, and no other slot changes.
+  claim @entries.get(slot) == match (old @entries).get(slot) {
+    some(held) if held.revision > entry.revision => held
+    else => entry
+  }
+
+  claim every other: Slot {
+    other == slot or @entries.get(other) == (old @entries).get(other)
+  }
+
+  if @entries.get(slot) is some(held) and held.revision > entry.revision { return }
+  @entries[slot] = entry
+}
+
+// Returns a tally for each minute of the period. A minute with no entry had no attempts.
+pub fn Ledger.minutes(self, bank: Str, span: Period) -> List<Tally> {
+  claim result.size == span.size()
+  claim every at, counted in result { counted == @tally_at(bank, span.start + at) }
+
+  List.filled_by(span.size(), at => @tally_at(bank, span.start + at))
+}
+
+fn Ledger.tally_at(self, bank: Str, minute: Minute) -> Tally {
+  @entries.get(Slot { bank, minute })?.tally else Tally {}
+}
+
+// Returns the codes of the banks that have an entry in the period.
+pub fn Ledger.banks(self, span: Period) -> Set<Text> {
+  claim every slot, _ in @entries {
+    if span.has(slot.minute) { result.has(slot.bank) }
+  }
+
+  var banks = Set<Text>()
+  for slot, _ in @entries {
+    if span.has(slot.minute) { banks.add(slot.bank) }
+  }
+
+  banks
+}
+
+pub fn Ledger.total(self, span: Period) -> Tally {
+  // Each attempt in the period is counted once.
+  claim result.attempts() == @entries.entry_list().sum(each => {
+    if span.has(each.key.minute) { each.value.tally.attempts() } else { 0 }
+  })
+
+  tally.total(@entries.entry_list().map(each => {
+    if span.has(each.key.minute) { each.value.tally } else { Tally {} }
+  }))
+}
