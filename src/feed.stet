@@ -1,0 +1,69 @@
+// What was read from one gateway, and how a page of its answer is added to that.
+import json { Json }
+import time
+import ./ledger { Entry, Ledger, Slot }
+import ./period
+import ./tally { Tally }
+
+pub type Gateway = a | b
+
+pub table other(gateway: Gateway) -> Gateway {
+  :a => :b
+  :b => :a
+}
+
+type BankCode = Text where is_code(it), "must be letters and digits"
+
+fn is_code(text: Str) -> Bool {
+  not text.is_empty() and text.bytes.all(byte => byte.is_digit() or byte.is_letter())
+}
+
+// Two rows in one minute would pass for revisions of each other, so seconds aren't rounded away.
+fn is_whole_minute(stamp: time.Timestamp) -> Bool {
+  (seconds, nanos) = stamp.to_parts()
+  nanos == 0 and seconds % 60 == 0 and period.minute_of(stamp.moment()) is not none
+}
+
+// All of the attempts that began in one minute, to one bank, by response code.
+pub data Row is Json {
+  minute: time.Timestamp,
+  bank: BankCode,
+  bank_name: Text? = none,
+  revision: Size,
+  outcomes: Map<Text, u32>,
+} where is_whole_minute(minute), "minute must be a whole minute, in 1970 or later"
+
+pub data Page is Json { rows: List<Row>, next: Text? = none }
+
+pub data Feed {
+  name: Text,
+  ledger: Ledger = Ledger.new(),
+  bank_names: Map<Text, Text> = Map(),
+  unknown_codes: Set<Text> = Set(),
+  problem: Text? = none,  // why the gateway couldn't be read in full
+}
+
+pub fn Feed.add(edit self, row: Row) {
+  minute = period.minute_of(row.minute.moment()) else panic("a Row's minute is in range")
+  counts = row.outcomes.map((code, count) => (code, count))
+  @ledger.record(
+    Slot { bank: row.bank, minute },
+    Entry { revision: row.revision, tally: Tally.of(counts) },
+  )
+
+  if row.bank_name is some(name) and not name.is_blank() { @bank_names[row.bank] = name }
+  for (code, count) in counts {
+    if count > 0 and not tally.is_known(code) { @unknown_codes.add(code) }
+  }
+}
+
+pub data Feeds { a: Feed, b: Feed }
+
+pub fn Feeds.of(self, gateway: Gateway) -> read Feed {
+  match gateway {
+    :a => @a
+    :b => @b
+  }
+}
+
+pub fn Feeds.is_complete(self) -> Bool { @a.problem is none and @b.problem is none }
