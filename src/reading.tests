@@ -1,0 +1,49 @@
+import ./sketch { Traffic }
+
+table letter(reading: Reading) -> Str {
+  :failing(_) => "F"
+  :working(_) => "W"
+  :suspect    => "s"
+  :unclear    => "?"
+}
+
+fn letters(traffic: Str) -> Text {
+  read_minutes(sketch.minutes(traffic), 200).map(reading => letter(reading)).join("")
+}
+
+test "a busy connection is read a minute at a time" {
+  expect letters("==X=MP_X") == "WWFWW??F"
+  expect letters("") == ""
+}
+
+test "thin minutes are pooled, and an outage is dated from its first faults" {
+  expect letters("-------xxx") == "WWWWW??FFF"
+  expect letters("--_--_-") == "WW?WW?W"
+}
+
+test "a trickle is never judged" {
+  expect letters(".".repeat(40)) == "?".repeat(40)
+  expect letters(",".repeat(40)) == "s".repeat(40)
+}
+
+test "successes aren't borrowed from before an outage, or from a later busy minute" {
+  expect letters("====X----") == "WWWWF????"
+  expect letters("====xx") == "WWWWss"
+  expect letters("X....=") == "F????W"
+}
+
+test "a minute that decides by itself is never drowned out" (traffic: List<Traffic>) {
+  readings = read_minutes(traffic.map(minute => minute.counted), 200)
+  for at, minute in traffic {
+    if minute == :busy_faults { expect readings[at] is :failing(_) }
+    if minute is :busy | :busy_mistakes { expect readings[at] is :working(_) }
+  }
+}
+
+test "no stretch of successes spans a failing minute" (traffic: List<Traffic>) {
+  readings = read_minutes(traffic.map(minute => minute.counted), 200)
+  for reading in readings {
+    :working(stretch) = reading else continue
+    expect not readings[stretch.from..stretch.to].any(other => other is :failing(_))
+  }
+}

@@ -1,0 +1,21 @@
+// Lets a test draw a connection's traffic, with a character for each minute.
+import ./tally { Tally }
+
+pub table Traffic | symbol: Char | counted: Tally {
+  busy            | '='          | Tally { succeeded: 98, faults: 2, mistakes: 5 }
+  busy_faults     | 'X'          | Tally { succeeded: 5, faults: 95 }
+  busy_mistakes   | 'M'          | Tally { succeeded: 25, mistakes: 500 }
+  busy_pending    | 'P'          | Tally { succeeded: 5, pending: 95 }
+  thin            | '-'          | Tally { succeeded: 4 }
+  thin_faults     | 'x'          | Tally { faults: 4 }
+  trickle         | '.'          | Tally { succeeded: 1 }
+  trickle_faults  | ','          | Tally { faults: 1 }
+  silent          | '_'          | Tally {}
+}
+
+pub fn minutes(sketch: Str) -> List<Tally> {
+  sketch.char_list().map(symbol => {
+    traffic = Traffic.all.first_where(each => each.symbol == symbol) else panic("unknown symbol")
+    traffic.counted
+  })
+}
