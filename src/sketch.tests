@@ -1,5 +1,7 @@
 // Lets a test draw a connection's traffic, with a character for each minute.
+import ./board { Connection }
 import ./tally { Tally }
+import ./usual { Usual }
 
 pub table Traffic | symbol: Char | counted: Tally {
   busy            | '='          | Tally { succeeded: 98, faults: 2, mistakes: 5 }
@@ -19,3 +21,7 @@ pub fn minutes(sketch: Str) -> List<Tally> {
     traffic.counted
   })
 }
+
+pub const two_percent = Usual { level: 200, basis: :measured }
+
+pub fn connection(sketch: Str) -> Connection { Connection(minutes(sketch), two_percent) }

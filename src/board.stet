@@ -1,0 +1,95 @@
+// What's known of every connection, which is the path through one gateway to one bank. Minutes are
+// counted from the start of the period.
+import ./feed { Feed, Feeds, Gateway }
+import ./period { Period }
+import ./reading { Reading }
+import ./spell { Spell }
+import ./tally { Tally }
+import ./usual { Usual }
+import ./verdict { Verdict }
+
+// How long a working minute still speaks for its connection.
+pub const fresh_minutes = 5
+
+pub type Connection {
+  pub readonly minutes: List<Tally>,
+  pub readonly usual: Usual,
+  pub readonly readings: List<Reading>,
+  pub readonly spells: List<Spell>,
+}
+  claim @readings.size == @minutes.size
+  claim every at, each in @readings { reading.is_backed(each, at, @minutes, @usual.level) }
+  claim every each in @spells {
+    if each.recovered is some(end) { end < @readings.size and @readings[end] is :working(_) }
+  }
+
+pub fn Connection.new(minutes: [Tally], level: Usual) -> Connection {
+  claim result.minutes == minutes and result.usual == level
+
+  readings = reading.read_minutes(minutes, level.level)
+  spells = spell.find_all(readings.map(each => verdict_of(each)))
+  Connection { minutes, usual: level, readings, spells }
+}
+
+table verdict_of(each: Reading) -> Verdict {
+  :failing(_)          => :failing
+  :working(_)          => :working
+  :suspect or :unclear => :unclear
+}
+
+pub fn Connection.is_failing(self, at: Size) -> Bool { @readings[at] is :failing(_) }
+
+// It has failed, and hasn't yet been seen to recover.
+pub fn Connection.is_down(self, at: Size) -> Bool { @spells.any(each => each.has(at)) }
+
+pub fn Connection.is_working(self, at: Size) -> Bool {
+  @readings[at] is :working(_) and not @is_down(at)
+}
+
+// Returns the latest working minute up to `at`, if it's fresh and nothing since has looked wrong.
+pub fn Connection.last_worked(self, at: Size) -> Size? {
+  claim if result is some(then) {
+    at - 5 < then <= at and @is_working(then) and not @is_down(at)
+  }
+
+  if @is_down(at) { return none }
+  for then in reverse max(at + 1 - fresh_minutes, 0)..at + 1 {
+    if @readings[then] is :suspect { return none }
+    if @is_working(then) { return then }
+  }
+
+  none
+}
+
+pub data Bank { name: Text, a: Connection, b: Connection }
+
+pub fn Bank.through(self, gateway: Gateway) -> read Connection {
+  match gateway {
+    :a => @a
+    :b => @b
+  }
+}
+
+pub data Board { size: Size, banks: List<Bank> }
+  where every bank in banks { bank.a.minutes.size == size and bank.b.minutes.size == size }
+
+// Has each bank that either gateway has a row for in `span`, in the order of their codes.
+pub fn Board.of(feeds: Feeds, history: Period, span: Period) -> Board {
+  codes = feeds.a.ledger.banks(span).union(feeds.b.ledger.banks(span)).keys().sorted()
+  banks = codes.map(code => Bank {
+    name: bank_name(feeds, code),
+    a: connection_to(code, feeds.a, history, span),
+    b: connection_to(code, feeds.b, history, span),
+  })
+
+  Board { size: span.size(), banks }
+}
+
+fn connection_to(bank: Str, source: Feed, history: Period, span: Period) -> Connection {
+  Connection(source.ledger.minutes(bank, span), Usual.of(source.ledger.minutes(bank, history)))
+}
+
+fn bank_name(feeds: Feeds, code: Str) -> Text {
+  name = feeds.a.bank_names.get(code) else feeds.b.bank_names.get(code) else return "bank {code}"
+  "{name} ({code})"
+}
