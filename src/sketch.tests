@@ -1,5 +1,5 @@
 // Lets a test draw a connection's traffic, with a character for each minute.
-import ./board { Connection }
+import ./board { Bank, Board, Connection }
 import ./tally { Tally }
 import ./usual { Usual }
 
@@ -25,3 +25,13 @@ pub fn minutes(sketch: Str) -> List<Tally> {
 pub const two_percent = Usual { level: 200, basis: :measured }
 
 pub fn connection(sketch: Str) -> Connection { Connection(minutes(sketch), two_percent) }
+
+// Each row is a bank: its traffic through gateway A, a space, and its traffic through gateway B.
+pub fn board_of(rows: [Str]) -> Board {
+  banks = List.filled_by(rows.size, at => {
+    (a, some(b)) = rows[at].cut(' ') else panic("a row has two sketches")
+    Bank { name: "Bank {at}", a: connection(a), b: connection(b) }
+  })
+
+  Board { size: banks[0].a.minutes.size, banks }
+}
