@@ -1,0 +1,209 @@
+// Turns the board into incidents. Gateways are judged first, then banks on the failures that no
+// gateway explains, and then single connections on what's left.
+import ./blame { Census }
+import ./board { Bank, Board, Connection }
+import ./feed { Gateway }
+import ./spell { Spell }
+import ./verdict { Verdict }
+
+// The connections that one outage hits don't all fail, or recover, in the same minute.
+pub const max_lag = 5
+
+// A bank is given by its position on the board.
+pub type Cause = gateway(Gateway) | bank(Size) | connection(Gateway, Size)
+
+pub fn Cause.covers(self, gateway: Gateway, bank: Int) -> Bool {
+  match self {
+    :gateway(blamed) => blamed == gateway
+    :bank(blamed) => blamed == bank
+    :connection(through, to) => through == gateway and to == bank
+  }
+}
+
+pub data Incident { cause: Cause, spell: Spell }
+
+fn is_explained(incidents: [Incident], gateway: Gateway, bank: Int, at: Int) -> Bool {
+  incidents.any(incident => incident.cause.covers(gateway, bank) and incident.spell.has(at))
+}
+
+// Returns the incidents in the order that they began.
+pub fn find_incidents(state: Board) -> List<Incident> {
+  claim every incident in result { is_justified(incident, state) }
+  claim every bank in 0..state.banks.size {
+    is_on_timeline(result, state, :a, bank) and is_on_timeline(result, state, :b, bank)
+  }
+
+  gateways = gateway_incidents(state, :a) + gateway_incidents(state, :b)
+
+  var wide = copy gateways
+  for bank in 0..state.banks.size { wide += bank_incidents(state, bank, gateways) }
+
+  var incidents = copy wide
+  for bank in 0..state.banks.size {
+    invariant every incident in wide { incidents.has(incident) }
+    invariant every incident in incidents { is_justified(incident, state) }
+    invariant every done in 0..bank {
+      is_on_timeline(incidents, state, :a, done) and is_on_timeline(incidents, state, :b, done)
+    }
+
+    incidents += connection_incidents(state, :a, bank, wide)
+    incidents += connection_incidents(state, :b, bank, wide)
+  }
+
+  incidents.sort_by(incident => incident.spell.start)
+  incidents
+}
+
+fn gateway_incidents(state: Board, gateway: Gateway) -> List<Incident> {
+  claim every incident in result { is_justified(incident, state) }
+
+  verdicts = List.filled_by(state.size, at => gateway_verdict(state, gateway, at))
+  routes = spells_through(state, gateway)
+  spell.find_all(verdicts)
+    .map(found => Incident { cause: :gateway(gateway), spell: widened(found, routes) })
+}
+
+fn spells_through(state: Board, gateway: Gateway) -> List<Spell> {
+  claim every route in result {
+    if route.recovered is some(end) { is_seen_working(:gateway(gateway), state, end) }
+  }
+
+  var spells = List<Spell>()
+  for bank in state.banks { spells.extend(bank.through(gateway).spells) }
+  spells
+}
+
+// Connections that went silent while they were down still count against the gateway, so moving
+// traffic away from it doesn't clear it.
+fn gateway_verdict(state: Board, gateway: Gateway, at: Size) -> Verdict {
+  claim if result == :failing { is_seen_failing(:gateway(gateway), state, at) }
+  claim if result == :working { is_seen_working(:gateway(gateway), state, at) }
+
+  if blame.blames(Census.of(state, at).simplest(), gateway) { return :failing }
+
+  working = state.banks.count(bank => bank.through(gateway).is_working(at))
+  down = state.banks.count(bank => bank.through(gateway).is_down(at))
+  if working > 0 and working >= down { :working } else { :unclear }
+}
+
+fn bank_incidents(state: Board, bank: Size, gateways: [Incident]) -> List<Incident> {
+  require bank < state.banks.size
+  claim every incident in result { is_justified(incident, state) }
+
+  verdicts = List.filled_by(state.size, at => bank_verdict(state, bank, gateways, at))
+  routes = state.banks[bank].a.spells + state.banks[bank].b.spells
+  spell.find_all(verdicts)
+    .map(found => Incident { cause: :bank(bank), spell: widened(found, routes) })
+}
+
+// Failures through a gateway that's down say nothing about the bank. One working route clears it.
+fn bank_verdict(state: Board, bank: Size, gateways: [Incident], at: Size) -> Verdict {
+  a = connection_verdict(state, :a, bank, gateways, at)
+  b = connection_verdict(state, :b, bank, gateways, at)
+  if a == :failing and b == :failing { return :failing }
+  if a == :working or b == :working { :working } else { :unclear }
+}
+
+fn connection_incidents(
+  state: Board,
+  gateway: Gateway,
+  bank: Size,
+  wide: [Incident],
+) -> List<Incident> {
+  require bank < state.banks.size
+  claim every incident in result { is_justified(incident, state) }
+  claim is_on_timeline(wide + result, state, gateway, bank)
+
+  verdicts = List.filled_by(state.size, at => connection_verdict(state, gateway, bank, wide, at))
+  spell.find_all(verdicts)
+    .map(found => Incident { cause: :connection(gateway, bank), spell: found })
+}
+
+// A failure only counts if none of the `known` incidents explains it.
+fn connection_verdict(
+  state: Board,
+  gateway: Gateway,
+  bank: Size,
+  known: [Incident],
+  at: Size,
+) -> Verdict {
+  route = state.banks[bank].through(gateway)
+  if route.is_failing(at) and not is_explained(known, gateway, bank, at) { return :failing }
+  if route.is_working(at) { :working } else { :unclear }
+}
+
+// Stretches a gateway's or a bank's spell over the spells of its connections that began a little
+// sooner, or went on failing a little longer. They would otherwise be incidents of their own.
+fn widened(found: Spell, routes: [Spell]) -> Spell {
+  claim result.start <= found.start and result.last_failing == found.last_failing
+  claim result.recovered == found.recovered
+    or (found.recovered is some(end)
+      and result.recovered is some(later)
+      and end < later
+      and routes.any(route => route.recovered == later))
+
+  // A connection that was already down well before has some other trouble.
+  related = routes.filter(route => route.start >= found.start - max_lag)
+  earliest = related.filter(route => route.has(found.start)).min_by(route => route.start)
+  start = earliest?.start else found.start
+
+  end = found.recovered else return Spell { ..found, start }
+  var latest = end
+  for route in related {
+    if route.start < end <= route.last_failing and route.recovered is some(later) {
+      if latest < later <= end + max_lag { latest = later }
+    }
+  }
+
+  Spell { ..found, start, recovered: latest }
+}
+
+// A bank is blamed only if both of its connections were failing in one minute of the incident. An
+// incident ends only in a minute when a connection that it covers was working.
+pub spec fn is_justified(incident: Incident, state: Board) -> Bool {
+  incident.spell.last_failing < state.size
+    and incident.spell.has(incident.spell.last_failing)
+    and is_seen_failing(incident.cause, state, incident.spell.last_failing)
+    and if incident.spell.recovered is some(end) {
+      is_seen_working(incident.cause, state, end)
+    } else {
+      true
+    }
+}
+
+spec fn is_seen_failing(cause: Cause, state: Board, at: Int) -> Bool {
+  match cause {
+    :gateway(gateway) => state.banks.count(bank => is_failing(bank.through(gateway), at)) >= 2
+    :bank(bank) => bank < state.banks.size
+      and is_failing(state.banks[bank].a, at)
+      and is_failing(state.banks[bank].b, at)
+    :connection(gateway, bank) =>
+      bank < state.banks.size and is_failing(state.banks[bank].through(gateway), at)
+  }
+}
+
+spec fn is_seen_working(cause: Cause, state: Board, at: Int) -> Bool {
+  match cause {
+    :gateway(gateway) => state.banks.any(bank => is_working(bank.through(gateway), at))
+    :bank(bank) => bank < state.banks.size
+      and (is_working(state.banks[bank].a, at) or is_working(state.banks[bank].b, at))
+    :connection(gateway, bank) =>
+      bank < state.banks.size and is_working(state.banks[bank].through(gateway), at)
+  }
+}
+
+spec fn is_failing(route: Connection, at: Int) -> Bool {
+  route.readings.get(at) is some(:failing(_))
+}
+
+spec fn is_working(route: Connection, at: Int) -> Bool {
+  route.readings.get(at) is some(:working(_))
+}
+
+spec fn is_on_timeline(incidents: [Incident], state: Board, gateway: Gateway, bank: Int) -> Bool {
+  every at in 0..state.size {
+    if is_failing(state.banks[bank].through(gateway), at) {
+      incidents.any(incident => incident.cause.covers(gateway, bank) and incident.spell.has(at))
+    }
+  }
+}

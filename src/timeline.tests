@@ -1,0 +1,73 @@
+import ./sketch
+
+// Describes each incident as "cause start..end". An open one has no end.
+fn incidents_in(rows: [Str]) -> Text {
+  descriptions = find_incidents(sketch.board_of(rows)).map(incident => {
+    cause = match incident.cause {
+      :gateway(gateway) => "gateway {gateway.name}"
+      :bank(bank) => "bank {bank}"
+      :connection(gateway, bank) => "{gateway.name} to {bank}"
+    }
+
+    end = incident.spell.recovered.map(at => "{at}") else ""
+    "{cause} {incident.spell.start}..{end}"
+  })
+
+  descriptions.join(", ")
+}
+
+test "each kind of outage is one incident" {
+  fine = "=========="
+  down = "==XXX====="
+  expect incidents_in(["{fine} {fine}", "{fine} {fine}"]) == ""
+  expect incidents_in(["{down} {down}", "{fine} {fine}"]) == "bank 0 2..5"
+  expect incidents_in(["{fine} {down}", "{fine} {down}"]) == "gateway b 2..5"
+  expect incidents_in(["{fine} {fine}", "{down} {fine}"]) == "a to 1 2..5"
+  expect incidents_in(["{down} {down}", "{down} {down}", "{down} {down}"])
+    == "gateway a 2..5, gateway b 2..5"
+}
+
+test "a bank isn't blamed on one gateway's word" {
+  for other in ["__________", ",,,,,,,,,,", "xxxx______", "PPPPPPPPPP", "MMMMMMMMMM"] {
+    expect incidents_in(["XXXXXXXXXX {other}"]) == "a to 0 0.."
+  }
+
+  expect incidents_in(["XXXXXXXXXX xxxxx_____"]) == "bank 0 0.."
+}
+
+test "a bank isn't blamed for two outages at different times" {
+  expect incidents_in(["X=========== ======X====="]) == "a to 0 0..1, b to 0 6..7"
+}
+
+test "silence, a trickle and pending results end no incident" {
+  down = "=XX" + each("_", ".", "P").repeat(30)
+  fine = "=".repeat(33)
+  expect incidents_in(["{down} {fine}"]) == "a to 0 1.."
+  expect incidents_in(["{down} {down}"]) == "bank 0 1.."
+  expect incidents_in(["{down} {fine}", "{down} {fine}", "{down} {fine}", "{fine} {fine}"])
+    == "gateway a 1.."
+}
+
+test "connections that fail and recover a few minutes apart are one incident" {
+  expect incidents_in(["=XXXXX========== ====XXXXX======="]) == "bank 0 1..9"
+  fine = "============="
+  expect incidents_in(["=XXXXX======= {fine}", "===XXXXX===== {fine}", "===XXX======= {fine}"])
+    == "gateway a 1..8"
+}
+
+test "a connection that fails long before or after a wider outage has its own incident" {
+  expect incidents_in(["XXXXXXXXX===== ======XXX====="]) == "a to 0 0..9, bank 0 6..9"
+  expect incidents_in(["XXXXXXXXXXXXXX XXX==========="]) == "bank 0 0..3, a to 0 3.."
+}
+
+test "failures through a gateway that's down aren't held against a bank" {
+  rest = "XXXX======== ============"
+  expect incidents_in(["XXXX======== =XX=========", rest, rest, rest])
+    == "gateway a 0..4, b to 0 1..3"
+}
+
+test "a bank's outage goes on through a gateway's" {
+  rest = "======XX======= ==============="
+  expect incidents_in(["XXXXXXXXXX===== XXXXXXXXXX=====", rest, rest, rest])
+    == "bank 0 0..10, gateway a 6..8"
+}
