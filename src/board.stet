@@ -90,6 +90,6 @@ fn connection_to(bank: Str, source: Feed, history: Period, span: Period) -> Conn
 }
 
 fn bank_name(feeds: Feeds, code: Str) -> Text {
-  name = feeds.a.bank_names.get(code) else feeds.b.bank_names.get(code) else return "bank {code}"
+  name = feeds.a.bank_names.get(code) else feeds.b.bank_names.get(code) else return code
   "{name} ({code})"
 }

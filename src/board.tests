@@ -23,7 +23,7 @@ test "the board has both gateways' banks, each with its own usual level" {
   feeds.b.bank_names["058"] = "GTBank"
 
   banks = Board.of(feeds, Period { start: 0, end: 180 }, Period { start: 180, end: 181 }).banks
-  expect banks.map(bank => bank.name) == ["bank 057", "GTBank (058)"]
+  expect banks.map(bank => bank.name) == ["057", "GTBank (058)"]
   expect banks[1].a.usual.level == 2_000 and banks[1].a.is_working(0)
   expect banks[0].b.usual.basis == :assumed and banks[0].a.minutes == [Tally {}]
 }

@@ -10,6 +10,7 @@ import ./feed { Feeds }
 import ./fetch
 import ./period { Minute, Period }
 import ./report { Report }
+import ./usual
 
 // Works out whether failed payments belong to a gateway, a bank or one connection between them.
 // Set GATEWAY_A_URL, GATEWAY_A_TOKEN, GATEWAY_B_URL and GATEWAY_B_TOKEN first.
@@ -27,36 +28,47 @@ type TimeLimit = Duration where it > 0s, "must be more than 0s"
 
 table Exit    | code: u8 {
   all_clear   | 0
+  trouble     | 1
   bad_setting | 2
   incomplete  | 3
 }
 
-// The minute that's still running is left out.
-fn Options.period(self, now: Moment) -> Period {
+table exit_for(is_complete: Bool, has_open_trouble: Bool) -> Exit {
+  false | _     => :incomplete
+  true  | true  => :trouble
+  true  | false => :all_clear
+}
+
+// Returns the history, and then the period to report on. The minute that's still running is left
+// out.
+fn Options.periods(self, now: Moment) -> (Period, Period) {
   until = @until?.moment() else now
   if until > now { fail cli.invalid("outage", "--until is in the future") }
   too_early = cli.invalid("outage", "the period begins too early")
   end = period.minute_of(until) else fail too_early
   start = Minute.of(end - @last.seconds() / 60) else fail too_early
-  Period { start, end }
+  history_start = Minute.of(start - usual.history_minutes) else fail too_early
+  (Period { start: history_start, end: start }, Period { start, end })
 }
 
 fn main() -> u8 {
   options = cli.read<Options>("outage") catch e { return cli.report(e) }
-  span = options.period(Clock.now()) catch e { return cli.report(e) }
+  (history, span) = options.periods(Clock.now()) catch e { return cli.report(e) }
   (source_a, source_b) = fetch.configured_sources() catch e {
     return io.report(Exit.bad_setting.code, "outage: {e}")
   }
 
-  // The report says what went wrong with a call, so the client needn't log it.
+  // The report says what went wrong with a call, so the client needn't log it. The history comes
+  // last, since it matters less if a gateway stops answering.
   (a, b) = with Http = client.new_pool(quiet: true) {
     tasks.all(
-      () => source_a.read([span], options.timeout),
-      () => source_b.read([span], options.timeout),
+      () => source_a.read([span, history], options.timeout),
+      () => source_b.read([span, history], options.timeout),
     )
   }
 
   feeds = Feeds { a, b }
-  for line in Report(span, feeds).text().lines() { Console.print(line) }
-  if feeds.is_complete() { Exit.all_clear.code } else { Exit.incomplete.code }
+  findings = Report(feeds, history, span)
+  for line in findings.text().lines() { Console.print(line) }
+  exit_for(feeds.is_complete(), findings.has_open_trouble()).code
 }

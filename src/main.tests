@@ -4,6 +4,7 @@ import server/scenarios {
   Behavior, CommandResult, FakeResponse, PeerRequest, Peers, checkpoint, peer_address, run_command,
   set_peer, set_peer_behavior,
 }
+import ./sketch
 
 with scenarios
 
@@ -46,6 +47,18 @@ fn Gateways.add(
   name = if bank == "057" { "Zenith" } else if bank == "058" { "GTBank" } else { "" }
   json = "\{\"minute\":\"{at}\",\"bank\":\"{bank}\",\"bank_name\":\"{name}\",\"revision\":{revision},\"outcomes\":{outcomes}\}"
   @rows.push(Served { gateway, at, json })
+}
+
+// Adds a bank's traffic through each gateway, with its last minute at 09:59 in Lagos.
+fn Gateways.draw(edit self, bank: Str, alpha: Str, beta: Str) {
+  @page_size = 100
+  for (gateway, traffic) in [("alpha", alpha), ("beta", beta)] {
+    for at, minute in sketch.minutes(traffic) {
+      if minute.attempts() == 0 { continue }
+      outcomes = "\{\"00\":{minute.succeeded},\"51\":{minute.mistakes},\"91\":{minute.faults},\"09\":{minute.pending}\}"
+      @add(gateway, bank, traffic.size - at, outcomes)
+    }
+  }
 }
 
 with Peers = Gateways {}
@@ -162,6 +175,107 @@ test "unknown codes are listed, without their control characters" {
     run = run_command("")
     expect totals(run, "Beta") == "3 0 0 3 0"
     expect run.stdout.contains("Beta sent unknown codes, which count as faults: \u{fffd}[2J, X1.")
+  })
+}
+
+// ## The timeline
+
+test "a morning with each kind of incident" {
+  with_gateways(() => {
+    Peers.draw("057", "==XXX=====================XXXX", "==XXX=========================")
+    Peers.draw("058", "==========XX==============XXXX", "==============================")
+    Peers.draw("011", "==========================XXXX", "==============================")
+    Peers.draw("033", "=====MMMMM================XXXX", "..............................")
+    run = run_command("--last 30m")
+    expect run.exit_code == 1
+    expect run.stdout == """
+      Payments from 2027-03-01 09:30 to 2027-03-01 10:00 WAT
+
+      Call Alpha (incident 3).
+      Connections at 10:00: 3 working, 4 not recovered, 1 unclear.
+
+      1. 09:32 to 09:35 (3 minutes): bank Zenith (057)
+         It failed through both gateways.
+         Through Alpha: 285 faults in 300 attempts (95.0%). Usually 5.0% (assumed).
+         Through Beta: 285 faults in 300 attempts (95.0%). Usually 5.0% (assumed).
+
+      2. 09:40 to 09:42 (2 minutes): connection from Alpha to GTBank (058)
+         Through Alpha: 190 faults in 200 attempts (95.0%). Usually 5.0% (assumed).
+
+      3. 09:56, OPEN: gateway Alpha
+         4 of 4 banks failed through it: 011, 033, Zenith (057), GTBank (058).
+         Through Alpha: 1,520 faults in 1,600 attempts (95.0%).
+         Still failing as of 09:59.
+
+             attempts  succeeded  failed: customer  failed: fault  pending
+      Alpha    14,595      9,442             2,970          2,183        0
+      Beta      9,465      8,571               435            459        0
+
+      """
+  })
+}
+
+test "the usual level comes from the day before" {
+  with_gateways(() => {
+    Peers.add("alpha", "058", 1, `{"00":800,"91":200}`)
+    expect run_command("").stdout.contains("(20.0%). Usually 5.0% (assumed).")
+
+    for hours in [10, 20, 27] { Peers.add("alpha", "058", hours * 60, `{"00":82,"91":18}`) }
+    expect run_command("").exit_code == 0
+
+    Peers.add("alpha", "058", 1, `{"00":600,"91":400}`, revision: 2)
+    expect run_command("").stdout.contains("400 faults in 1,000 attempts (40.0%). Usually 18.0%.")
+  })
+}
+
+test "pending results only become an incident when they're revised to faults" {
+  with_gateways(() => {
+    Peers.draw("058", "====P", "====P")
+    expect run_command("").exit_code == 0
+
+    for gateway in ["alpha", "beta"] {
+      Peers.add(gateway, "058", 1, `{"00":5,"97":95}`, revision: 2)
+    }
+
+    expect run_command("").stdout.contains("Call GTBank (058) (incident 1).")
+  })
+}
+
+test "an outage that ends in silence stays open" {
+  with_gateways(() => {
+    Peers.draw("058", "XX________", "==========")
+    run = run_command("--last 10m")
+    expect run.exit_code == 1
+    expect run.stdout.contains("1. 09:50 or earlier, OPEN: connection from Alpha to GTBank (058)")
+    expect run.stdout.contains(
+      "Last seen failing at 09:51. Nothing since is enough to show a recovery."
+    )
+  })
+}
+
+test "a connection is still failing when its gateway goes down too" {
+  with_gateways(() => {
+    Peers.draw("057", "XXXXXXXXXXXXXXXX", "================")
+    for bank in ["011", "033"] { Peers.draw(bank, "========XXXXXXXX", "================") }
+    run = run_command("")
+    expect run.stdout.contains(
+      "Call Alpha, about Zenith (057) (incident 1).\nCall Alpha (incident 2)."
+    )
+    expect run.stdout.count("Still failing as of 09:59.") == 2
+  })
+}
+
+test "a gateway's recovery doesn't speak for its silent connections" {
+  with_gateways(() => {
+    fine = "=".repeat(16)
+    for bank in ["011", "033"] { Peers.draw(bank, "=XX=============", fine) }
+    Peers.draw("057", "=XX_____________", fine)
+    Peers.draw("058", "=XX________=====", fine)
+    run = run_command("")
+    expect run.exit_code == 1 and run.stdout.contains("7 working, 1 not recovered, 0 unclear")
+    expect run.stdout.contains("1. 09:45 to 09:47 (2 minutes): gateway Alpha")
+    expect run.stdout.contains("Alpha to Zenith (057) hasn't been seen to recover.")
+    expect run.stdout.contains("Alpha to GTBank (058) wasn't seen to recover until 09:55.")
   })
 }
 

@@ -1,15 +1,43 @@
 // Puts what was found into words.
 import printf
 import unicode
+import ./account { Account }
+import ./board { Board, Connection }
 import ./feed { Feeds, Gateway }
 import ./period { Period }
+import ./timeline { Incident }
 
-pub type Report { span: Period, feeds: read Feeds }
+pub type Report { span: Period, feeds: read Feeds, state: Board, incidents: List<Incident> }
 
-pub fn Report.new(span: Period, feeds: Feeds) -> Report { Report { span, feeds } }
+pub fn Report.new(feeds: Feeds, history: Period, span: Period) -> Report {
+  require span.size() > 0
+
+  state = Board.of(feeds, history, span)
+  incidents = timeline.find_incidents(state)
+  Report { span, feeds, state, incidents }
+}
+
+pub fn Report.has_open_trouble(self) -> Bool {
+  @incidents.any(incident => incident.spell.recovered is none)
+    or @count_now((route, at) => route.is_down(at)) > 0
+}
+
+// Counts the connections that pass a test in the period's last minute.
+fn Report.count_now(self, passes: fn(Connection, Size) -> Bool) -> Int {
+  last = @state.size - 1
+  @state.banks.count(bank => passes(bank.a, last))
+    + @state.banks.count(bank => passes(bank.b, last))
+}
 
 pub fn Report.text(self) -> Text {
-  sections = [@heading(), @totals(), @notes()].filter(lines => not lines.is_empty())
+  var sections: List<List<Text>> = [@heading(), @summary()]
+  for at, incident in @incidents {
+    story = Account(incident, @span, @feeds, @state)
+    sections.push(["{at + 1}. {story.title()}"] + story.details().map(line => "   {line}"))
+  }
+
+  sections += [@totals(), @notes()]
+  sections.retain(lines => not lines.is_empty())
 
   // Names and codes come from the gateways, so they mustn't be able to steer the terminal.
   sections
@@ -28,6 +56,27 @@ fn Report.heading(self) -> List<Text> {
     }
   }
 
+  lines
+}
+
+fn Report.summary(self) -> List<Text> {
+  var lines = List<Text>()
+  for at, incident in @incidents {
+    if incident.spell.recovered is none {
+      lines.push(
+        "Call {Account(incident, @span, @feeds, @state).whom_to_call()} (incident {at + 1})."
+      )
+    }
+  }
+
+  if lines.is_empty() { lines.push("No open incident was found.") }
+
+  working = @count_now((route, at) => route.last_worked(at) is not none)
+  down = @count_now((route, at) => route.is_down(at))
+  unknown = 2 * @state.banks.size - working - down
+  lines.push(
+    "Connections at {@span.label(@span.end)}: {working} working, {down} not recovered, {unknown} unclear."
+  )
   lines
 }
 

@@ -1,0 +1,143 @@
+// Describes one incident: when it was, whose it is and what shows that.
+import ./board { Bank, Board, Connection }
+import ./feed { Feeds, Gateway }
+import ./period { Period }
+import ./tally { Tally }
+import ./timeline { Incident }
+
+pub type Account { incident: read Incident, span: Period, feeds: read Feeds, state: read Board }
+
+pub fn Account.new(incident: Incident, span: Period, feeds: Feeds, state: Board) -> Account {
+  Account { incident, span, feeds, state }
+}
+
+pub fn Account.whom_to_call(self) -> Text {
+  match @incident.cause {
+    :gateway(gateway) => @name(gateway)
+    :bank(bank) => @state.banks[bank].name
+    :connection(gateway, bank) => "{@name(gateway)}, about {@state.banks[bank].name}"
+  }
+}
+
+pub fn Account.title(self) -> Text {
+  start = @incident.spell.start
+  from = if start == 0 { "{@time(start)} or earlier" } else { @time(start) }
+  until = match @incident.spell.recovered {
+    some(end) => " to {@time(end)} ({(end - start).with_noun("minute", "minutes")})"
+    none => ", OPEN"
+  }
+
+  what = match @incident.cause {
+    :gateway(gateway) => "gateway {@name(gateway)}"
+    :bank(bank) => "bank {@state.banks[bank].name}"
+    :connection(gateway, bank) => "connection from {@name(gateway)} to {@state.banks[bank].name}"
+  }
+
+  "{from}{until}: {what}"
+}
+
+pub fn Account.details(self) -> List<Text> { @evidence() + @recovery() }
+
+fn Account.evidence(self) -> List<Text> {
+  match @incident.cause {
+    :gateway(gateway) => {
+      hit = @banks_hit(gateway)
+      counted = tally.total(@state.banks.map(bank => @tally_of(bank.through(gateway))))
+      [
+        "{hit.size} of {@state.banks.size} banks failed through it: {names(hit)}.",
+        "Through {@name(gateway)}: {faults_text(counted)}.",
+      ]
+    }
+    :bank(bank) => ["It failed through both gateways.", @figures(:a, bank), @figures(:b, bank)]
+    :connection(gateway, bank) => [@figures(gateway, bank)]
+  }
+}
+
+fn Account.figures(self, gateway: Gateway, bank: Size) -> Text {
+  route = @state.banks[bank].through(gateway)
+  level = percent(route.usual.level, 10_000)
+  usually = match route.usual.basis {
+    :measured => "Usually {level}"
+    :capped => "Usually over {level}"
+    :assumed => "Usually {level} (assumed)"
+  }
+
+  "Through {@name(gateway)}: {faults_text(@tally_of(route))}. {usually}."
+}
+
+fn Account.recovery(self) -> List<Text> {
+  if @incident.spell.recovered is some(end) { return @stragglers(end) }
+
+  last = @last_failing()
+  if last >= @state.size - board.fresh_minutes { return ["Still failing as of {@time(last)}."] }
+  ["Last seen failing at {@time(last)}. Nothing since is enough to show a recovery."]
+}
+
+// For an open incident. A bank's or a connection's own failures may be hidden by a wider incident.
+fn Account.last_failing(self) -> Size {
+  for at in reverse @incident.spell.last_failing + 1..@state.size {
+    is_failing = match @incident.cause {
+      :gateway(_) => false
+      :bank(bank) => @state.banks[bank].a.is_failing(at) or @state.banks[bank].b.is_failing(at)
+      :connection(gateway, bank) => @state.banks[bank].through(gateway).is_failing(at)
+    }
+
+    if is_failing { return at }
+  }
+
+  @incident.spell.last_failing
+}
+
+// An incident can be over while some of the connections that it hit are still down, or silent.
+fn Account.stragglers(self, end: Size) -> List<Text> {
+  var lines = List<Text>()
+  for position, bank in @state.banks {
+    for gateway in Gateway.all {
+      if not @incident.cause.covers(gateway, position) { continue }
+      down = bank.through(gateway).spells.first_where(spell => spell.start < end and spell.has(end))
+        else continue
+      route = "{@name(gateway)} to {bank.name}"
+      match down.recovered {
+        none => lines.push("{route} hasn't been seen to recover.")
+        some(later) if later > end + timeline.max_lag =>
+          lines.push("{route} wasn't seen to recover until {@time(later)}.")
+        some(_) => {}
+      }
+    }
+  }
+
+  lines
+}
+
+// Returns the banks that were failing through this gateway at some point in the incident.
+fn Account.banks_hit(self, gateway: Gateway) -> List<read Bank> {
+  var hit = List<read Bank>()
+  for bank in @state.banks {
+    if any at in @incident.spell.start..@end() { bank.through(gateway).is_failing(at) } {
+      hit.push(bank)
+    }
+  }
+
+  hit
+}
+
+fn Account.end(self) -> Size { @incident.spell.recovered else @state.size }
+
+fn Account.tally_of(self, route: Connection) -> Tally {
+  tally.total(route.minutes[@incident.spell.start..@end()])
+}
+
+fn Account.name(self, gateway: Gateway) -> Text { @feeds.of(gateway).name }
+
+fn Account.time(self, at: Size) -> Text { @span.label(@span.start + at) }
+
+fn names(banks: [read Bank]) -> Text { banks.map(bank => bank.name).join(", ") }
+
+// An incident has a failing minute, so it has attempts to divide by.
+fn faults_text(counted: Tally) -> Text {
+  share = percent(counted.faults, counted.evidence())
+  pending = if counted.pending > 0 { ", {counted.pending.with_commas()} still pending" } else { "" }
+  "{counted.faults.with_commas()} faults in {counted.evidence().with_commas()} attempts ({share}){pending}"
+}
+
+fn percent(part: Int, whole: Int) -> Text { "{(F64(part) * 100.0 / F64(whole)).to_fixed(1)}%" }
