@@ -1,5 +1,6 @@
 // Describes one incident: when it was, whose it is and what shows that.
 import ./board { Bank, Board, Connection }
+import ./detour { Detour }
 import ./feed { Feeds, Gateway }
 import ./period { Period }
 import ./tally { Tally }
@@ -36,7 +37,7 @@ pub fn Account.title(self) -> Text {
   "{from}{until}: {what}"
 }
 
-pub fn Account.details(self) -> List<Text> { @evidence() + @recovery() }
+pub fn Account.details(self) -> List<Text> { @evidence() + @recovery() + @routes() }
 
 fn Account.evidence(self) -> List<Text> {
   match @incident.cause {
@@ -49,8 +50,14 @@ fn Account.evidence(self) -> List<Text> {
       ]
     }
     :bank(bank) => ["It failed through both gateways.", @figures(:a, bank), @figures(:b, bank)]
-    :connection(gateway, bank) => [@figures(gateway, bank)]
+    :connection(gateway, bank) => [@figures(gateway, bank)] + @doubts(feed.other(gateway), bank)
   }
+}
+
+// Only a route that works clears the bank.
+fn Account.doubts(self, other: Gateway, bank: Size) -> List<Text> {
+  if detour.judge(@state.banks[bank].through(other), @incident.spell) is :works(_) { return [] }
+  ["It could be the bank, but the attempts through {@name(other)} don't settle that."]
 }
 
 fn Account.figures(self, gateway: Gateway, bank: Size) -> Text {
@@ -109,6 +116,38 @@ fn Account.stragglers(self, end: Size) -> List<Text> {
   lines
 }
 
+fn Account.routes(self) -> List<Text> {
+  match @incident.cause {
+    :gateway(gateway) => @detours(feed.other(gateway), @banks_hit(gateway))
+    :bank(_) => [
+      "No route: changing gateways {if @is_open() { "won't help" } else { "wouldn't have helped" }}.",
+    ]
+    :connection(gateway, bank) => @detours(feed.other(gateway), [@state.banks[bank]])
+  }
+}
+
+// Sorts the banks by how they fared through the other gateway.
+fn Account.detours(self, other: Gateway, banks: [read Bank]) -> List<Text> {
+  var works = List<Text>(), troubled = List<Text>(), unknown = List<Text>()
+  for bank in banks {
+    match detour.judge(bank.through(other), @incident.spell) {
+      :works(_) => works.push(bank.name)
+      :troubled => troubled.push(bank.name)
+      :unknown => unknown.push(bank.name)
+    }
+  }
+
+  name = @name(other)
+  groups = [
+    (if @is_open() { "Route: {name} works for" } else { "Route: {name} worked for" }, works),
+    ("No route: {name} also had trouble with", troubled),
+    ("Can't tell: there are too few results through {name} for", unknown),
+  ]
+  groups
+    .filter(((_, group)) => not group.is_empty())
+    .map(((lead, group)) => "{lead} {group.join(", ")}.")
+}
+
 // Returns the banks that were failing through this gateway at some point in the incident.
 fn Account.banks_hit(self, gateway: Gateway) -> List<read Bank> {
   var hit = List<read Bank>()
@@ -120,6 +159,8 @@ fn Account.banks_hit(self, gateway: Gateway) -> List<read Bank> {
 
   hit
 }
+
+fn Account.is_open(self) -> Bool { @incident.spell.recovered is none }
 
 fn Account.end(self) -> Size { @incident.spell.recovered else @state.size }
 

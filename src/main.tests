@@ -198,14 +198,18 @@ test "a morning with each kind of incident" {
          It failed through both gateways.
          Through Alpha: 285 faults in 300 attempts (95.0%). Usually 5.0% (assumed).
          Through Beta: 285 faults in 300 attempts (95.0%). Usually 5.0% (assumed).
+         No route: changing gateways wouldn't have helped.
 
       2. 09:40 to 09:42 (2 minutes): connection from Alpha to GTBank (058)
          Through Alpha: 190 faults in 200 attempts (95.0%). Usually 5.0% (assumed).
+         Route: Beta worked for GTBank (058).
 
       3. 09:56, OPEN: gateway Alpha
          4 of 4 banks failed through it: 011, 033, Zenith (057), GTBank (058).
          Through Alpha: 1,520 faults in 1,600 attempts (95.0%).
          Still failing as of 09:59.
+         Route: Beta works for 011, Zenith (057), GTBank (058).
+         Can't tell: there are too few results through Beta for 033.
 
              attempts  succeeded  failed: customer  failed: fault  pending
       Alpha    14,595      9,442             2,970          2,183        0
@@ -276,6 +280,32 @@ test "a gateway's recovery doesn't speak for its silent connections" {
     expect run.stdout.contains("1. 09:45 to 09:47 (2 minutes): gateway Alpha")
     expect run.stdout.contains("Alpha to Zenith (057) hasn't been seen to recover.")
     expect run.stdout.contains("Alpha to GTBank (058) wasn't seen to recover until 09:55.")
+  })
+}
+
+test "with one gateway unread, no bank is blamed and no route is offered" {
+  with_gateways(() => {
+    Peers.draw("058", "==XXX", "==XXX")
+    expect run_command("").stdout.contains("No route: changing gateways won't help.")
+
+    set_peer("beta", :down)
+    run = run_command("")
+    expect run.exit_code == 3
+    expect run.stdout.contains("1. 09:57, OPEN: connection from Alpha to GTBank (058)")
+    expect run.stdout.contains(
+      "It could be the bank, but the attempts through Beta don't settle that."
+    )
+    expect not run.stdout.contains("Route:")
+  })
+}
+
+test "when both gateways are down, neither is offered as a route" {
+  with_gateways(() => {
+    for bank in ["011", "033", "044"] { Peers.draw(bank, "==XXX", "==XXX") }
+    run = run_command("")
+    expect run.stdout.contains("Call Alpha (incident 1).\nCall Beta (incident 2).")
+    expect run.stdout.contains("No route: Beta also had trouble with 011, 033, 044.")
+    expect not run.stdout.contains("Route:")
   })
 }
 
