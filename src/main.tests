@@ -309,6 +309,30 @@ test "when both gateways are down, neither is offered as a route" {
   })
 }
 
+// ## Blind spots
+
+test "a gateway that has gone quiet is pointed out" {
+  with_gateways(() => {
+    Peers.draw("058", "=====_____", "======____")
+    run = run_command("")
+    expect run.stdout.contains("Warning: Alpha has reported no attempts after 09:54.")
+    expect run.stdout.count("Warning") == 1
+    expect run_command("--last 4m").stdout.count("has reported no attempts in this period.") == 2
+  })
+}
+
+test "results that are stuck pending are pointed out, but blame nobody" {
+  with_gateways(() => {
+    Peers.draw("057", "==PPPPPPPP", "=====PPPPP")
+    Peers.draw("058", "=P========", "==========")
+    run = run_command("")
+    expect run.stdout.contains(
+      "Warning: Alpha has 380 results stuck pending from 09:51 to 09:54, for Zenith (057), GTBank (058)."
+    )
+    expect run.stdout.count("Warning") == 1 and run.stdout.contains("No open incident was found.")
+  })
+}
+
 // ## Options and settings
 
 test "--last and --until choose the minutes" {

@@ -2,6 +2,7 @@
 import printf
 import unicode
 import ./account { Account }
+import ./blind_spot
 import ./board { Board, Connection }
 import ./feed { Feeds, Gateway }
 import ./period { Period }
@@ -53,6 +54,10 @@ fn Report.heading(self) -> List<Text> {
     source = @feeds.of(gateway)
     if source.problem is some(problem) {
       lines.push("INCOMPLETE: couldn't read all of {source.name}'s counts: {problem}")
+    }
+
+    for warning in blind_spot.warnings(@state, gateway, source, @span) {
+      lines.push("Warning: {warning}")
     }
   }
 

@@ -1,0 +1,51 @@
+// Warns of what can hide an outage from the timeline. Silence and pending results blame nobody, but
+// they aren't good news either.
+import ./board { Board }
+import ./feed { Feed, Gateway }
+import ./period { Minute, Period }
+import ./verdict
+
+// It's normal for results to be pending, or for a gateway to have no rows, for this long.
+const grace_minutes = 5
+
+pub fn warnings(state: Board, gateway: Gateway, source: Feed, span: Period) -> List<Text> {
+  var lines = List<Text>()
+  if source.problem is none and silence(state, gateway, span) is some(words) {
+    lines.push("{source.name} {words}")
+  }
+
+  if backlog(state, gateway, span) is some(words) { lines.push("{source.name} {words}") }
+  lines
+}
+
+fn silence(state: Board, gateway: Gateway, span: Period) -> Text? {
+  for at in reverse 0..state.size {
+    if state.banks.any(bank => bank.through(gateway).minutes[at].attempts() > 0) {
+      if at >= state.size - grace_minutes { return none }
+      return "has reported no attempts after {span.label(span.start + at)}."
+    }
+  }
+
+  "has reported no attempts in this period."
+}
+
+// Looks for the minutes, past their grace, in which most of a connection's results are pending.
+fn backlog(state: Board, gateway: Gateway, span: Period) -> Text? {
+  var stuck_minutes = List<Minute>(), names = List<Text>(), total = 0
+  for bank in state.banks {
+    minutes = bank.through(gateway).minutes
+    stuck = List
+      .filled_by(max(state.size - grace_minutes, 0), at => at)
+      .filter(at => minutes[at].pending * 2 > minutes[at].evidence())
+    pending = stuck.sum(at => minutes[at].pending)
+    if pending < verdict.min_attempts { continue }
+
+    total += pending
+    names.push(bank.name)
+    for at in stuck { stuck_minutes.push(span.start + at) }
+  }
+
+  first = span.label(try stuck_minutes.min())
+  last = span.label(try stuck_minutes.max())
+  "has {total.with_commas()} results stuck pending from {first} to {last}, for {names.join(", ")}."
+}
