@@ -1,0 +1,60 @@
+#!/usr/bin/env python3
+# Runs the built program, $PROGRAM, over real sockets against the demo's noisy traffic.
+import os
+import pathlib
+import re
+import subprocess
+import sys
+
+sys.dont_write_bytecode = True
+sys.path.insert(0, str(pathlib.Path(__file__).resolve().parent.parent / "demo"))
+import gateways
+
+PROGRAM = os.environ["PROGRAM"]
+NOON = "2026-06-01T12:00:00+01:00"
+
+
+def run(*arguments, **traffic):
+    served = gateways.Gateways(**traffic)
+    served.now = gateways.minute_of(NOON)
+    command = [PROGRAM, "--until", NOON, "--timeout", "5m", *arguments]
+    return served, served.run(command, capture_output=True, text=True)
+
+
+def incidents(result):
+    return re.findall(r"^\d+\. (.*)", result.stdout, re.MULTILINE)
+
+
+def check_demo():
+    _, result = run()
+    assert result.returncode == 1, result
+    assert incidents(result) == [
+        "09:30 to 09:55 (25 minutes): bank Zenith (057)",
+        "10:25 to 10:40 (15 minutes): gateway Beta",
+        "11:38, OPEN: connection from Alpha to UBA (033)",
+    ], result.stdout
+    assert "Route: Beta works for UBA (033)." in result.stdout, result.stdout
+
+
+def check_a_large_calm_day():
+    banks = [(f"{code:03}", f"Bank {code}", 1 + code * 2) for code in range(40)]
+    served, result = run("--last", "24h", banks=banks, outages=[])
+    assert result.returncode == 0 and incidents(result) == [], result
+
+    rows = served.rows("alpha", served.now - 24 * 60, served.now)
+    latest = [row["outcomes"] for row in rows if row["revision"] == 2]
+    counts = [sum(outcomes[code] for outcomes in latest) for code in ("00", "51", "91", "09")]
+    expected = ["Alpha"] + [f"{count:,}" for count in [sum(counts)] + counts]
+    assert expected in [line.split() for line in result.stdout.splitlines()], result.stdout
+
+
+def check_usage():
+    assert "GATEWAY_A_URL" in subprocess.check_output([PROGRAM, "--help"], text=True)
+    settings = {name: value for name, value in os.environ.items() if name != "GATEWAY_A_URL"}
+    result = subprocess.run([PROGRAM], env=settings, capture_output=True, text=True)
+    assert result.returncode == 2 and "GATEWAY_A_URL" in result.stderr, result
+
+
+check_demo()
+check_a_large_calm_day()
+check_usage()
