@@ -20,10 +20,12 @@ pub fn Cause.covers(self, gateway: Gateway, bank: Int) -> Bool {
   }
 }
 
-pub data Incident { cause: Cause, spell: Spell }
+// `spell` is when the cause itself was seen to be down. `reach` adds the few minutes on either side
+// in which it still explains a failure.
+pub data Incident { cause: Cause, spell: Spell, reach: Spell }
 
 fn is_explained(incidents: [Incident], gateway: Gateway, bank: Int, at: Int) -> Bool {
-  incidents.any(incident => incident.cause.covers(gateway, bank) and incident.spell.has(at))
+  incidents.any(incident => incident.cause.covers(gateway, bank) and incident.reach.has(at))
 }
 
 // Returns the incidents in the order that they began.
@@ -58,19 +60,12 @@ fn gateway_incidents(state: Board, gateway: Gateway) -> List<Incident> {
   claim every incident in result { is_justified(incident, state) }
 
   verdicts = List.filled_by(state.size, at => gateway_verdict(state, gateway, at))
-  routes = spells_through(state, gateway)
-  spell.find_all(verdicts)
-    .map(found => Incident { cause: :gateway(gateway), spell: widened(found, routes) })
-}
-
-fn spells_through(state: Board, gateway: Gateway) -> List<Spell> {
-  claim every route in result {
-    if route.recovered is some(end) { is_seen_working(:gateway(gateway), state, end) }
-  }
-
-  var spells = List<Spell>()
-  for bank in state.banks { spells.extend(bank.through(gateway).spells) }
-  spells
+  routes = state.banks.flat_map(bank => bank.through(gateway).spells)
+  spell.find_all(verdicts).map(found => Incident {
+    cause: :gateway(gateway),
+    spell: found,
+    reach: widened(found, routes),
+  })
 }
 
 // Connections that went silent while they were down still count against the gateway, so moving
@@ -93,7 +88,7 @@ fn bank_incidents(state: Board, bank: Size, gateways: [Incident]) -> List<Incide
   verdicts = List.filled_by(state.size, at => bank_verdict(state, bank, gateways, at))
   routes = state.banks[bank].a.spells + state.banks[bank].b.spells
   spell.find_all(verdicts)
-    .map(found => Incident { cause: :bank(bank), spell: widened(found, routes) })
+    .map(found => Incident { cause: :bank(bank), spell: found, reach: widened(found, routes) })
 }
 
 // Failures through a gateway that's down say nothing about the bank. One working route clears it.
@@ -116,7 +111,7 @@ fn connection_incidents(
 
   verdicts = List.filled_by(state.size, at => connection_verdict(state, gateway, bank, wide, at))
   spell.find_all(verdicts)
-    .map(found => Incident { cause: :connection(gateway, bank), spell: found })
+    .map(found => Incident { cause: :connection(gateway, bank), spell: found, reach: found })
 }
 
 // A failure only counts if none of the `known` incidents explains it.
@@ -135,12 +130,7 @@ fn connection_verdict(
 // Stretches a gateway's or a bank's spell over the spells of its connections that began a little
 // sooner, or went on failing a little longer. They would otherwise be incidents of their own.
 fn widened(found: Spell, routes: [Spell]) -> Spell {
-  claim result.start <= found.start and result.last_failing == found.last_failing
-  claim result.recovered == found.recovered
-    or (found.recovered is some(end)
-      and result.recovered is some(later)
-      and end < later
-      and routes.any(route => route.recovered == later))
+  claim is_near(result, found)
 
   // A connection that was already down well before has some other trouble.
   related = routes.filter(route => route.start >= found.start - max_lag)
@@ -162,6 +152,7 @@ fn widened(found: Spell, routes: [Spell]) -> Spell {
 // incident ends only in a minute when a connection that it covers was working.
 pub spec fn is_justified(incident: Incident, state: Board) -> Bool {
   incident.spell.last_failing < state.size
+    and is_near(incident.reach, incident.spell)
     and incident.spell.has(incident.spell.last_failing)
     and is_seen_failing(incident.cause, state, incident.spell.last_failing)
     and if incident.spell.recovered is some(end) {
@@ -169,6 +160,13 @@ pub spec fn is_justified(incident: Incident, state: Board) -> Bool {
     } else {
       true
     }
+}
+
+spec fn is_near(reach: Spell, spell: Spell) -> Bool {
+  spell.start - 5 <= reach.start <= spell.start and match spell.recovered {
+    some(end) => reach.recovered is some(later) and end <= later <= end + 5
+    none => reach.recovered is none
+  }
 }
 
 spec fn is_seen_failing(cause: Cause, state: Board, at: Int) -> Bool {
@@ -203,7 +201,7 @@ spec fn is_working(route: Connection, at: Int) -> Bool {
 spec fn is_on_timeline(incidents: [Incident], state: Board, gateway: Gateway, bank: Int) -> Bool {
   every at in 0..state.size {
     if is_failing(state.banks[bank].through(gateway), at) {
-      incidents.any(incident => incident.cause.covers(gateway, bank) and incident.spell.has(at))
+      incidents.any(incident => incident.cause.covers(gateway, bank) and incident.reach.has(at))
     }
   }
 }

@@ -49,10 +49,16 @@ test "silence, a trickle and pending results end no incident" {
 }
 
 test "connections that fail and recover a few minutes apart are one incident" {
-  expect incidents_in(["=XXXXX========== ====XXXXX======="]) == "bank 0 1..9"
+  expect incidents_in(["=XXXXX========== ====XXXXX======="]) == "bank 0 4..6"
   fine = "============="
   expect incidents_in(["=XXXXX======= {fine}", "===XXXXX===== {fine}", "===XXX======= {fine}"])
-    == "gateway a 1..8"
+    == "gateway a 3..6"
+}
+
+test "a thin connection's stray fault doesn't move a gateway's outage earlier" {
+  fine = "=".repeat(20)
+  busy = "========XXXXX======= {fine}"
+  expect incidents_in([busy, busy, busy, "-----,--xxxxx------- {fine}"]) == "gateway a 8..13"
 }
 
 test "a connection that fails long before or after a wider outage has its own incident" {
