@@ -6,10 +6,10 @@ import ./period { Period }
 import ./tally { Tally }
 import ./timeline { Incident }
 
-pub type Account { incident: read Incident, span: Period, feeds: read Feeds, state: read Board }
+pub type Account { incident: read Incident, watched: Period, feeds: read Feeds, state: read Board }
 
-pub fn Account.new(incident: Incident, span: Period, feeds: Feeds, state: Board) -> Account {
-  Account { incident, span, feeds, state }
+pub fn Account.new(incident: Incident, watched: Period, feeds: Feeds, state: Board) -> Account {
+  Account { incident, watched, feeds, state }
 }
 
 pub fn Account.whom_to_call(self) -> Text {
@@ -100,9 +100,7 @@ fn Account.stragglers(self, end: Size) -> List<Text> {
   var lines = List<Text>()
   for position, bank in @state.banks {
     for gateway in Gateway.all {
-      if not @incident.cause.covers(gateway, position) { continue }
-      down = bank.through(gateway).spells.first_where(spell => spell.start < end and spell.has(end))
-        else continue
+      down = @incident.left_down(@state, gateway, position) else continue
       route = "{@name(gateway)} to {bank.name}"
       match down.recovered {
         none => lines.push("{route} hasn't been seen to recover.")
@@ -170,7 +168,7 @@ fn Account.tally_of(self, route: Connection) -> Tally {
 
 fn Account.name(self, gateway: Gateway) -> Text { @feeds.of(gateway).name }
 
-fn Account.time(self, at: Size) -> Text { @span.label(@span.start + at) }
+fn Account.time(self, at: Size) -> Text { @watched.label(@watched.start + at) }
 
 fn names(banks: [read Bank]) -> Text { banks.map(bank => bank.name).join(", ") }
 

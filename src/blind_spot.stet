@@ -8,34 +8,40 @@ import ./verdict
 // It's normal for results to be pending, or for a gateway to have no rows, for this long.
 const grace_minutes = 5
 
-pub fn warnings(state: Board, gateway: Gateway, source: Feed, span: Period) -> List<Text> {
+pub fn warnings(
+  state: Board,
+  gateway: Gateway,
+  source: Feed,
+  watched: Period,
+  span: Period,
+) -> List<Text> {
   var lines = List<Text>()
-  if source.problem is none and silence(state, gateway, span) is some(words) {
+  if source.problem is none and silence(state, gateway, watched) is some(words) {
     lines.push("{source.name} {words}")
   }
 
-  if backlog(state, gateway, span) is some(words) { lines.push("{source.name} {words}") }
+  if backlog(state, gateway, watched, span) is some(words) { lines.push("{source.name} {words}") }
   lines
 }
 
-fn silence(state: Board, gateway: Gateway, span: Period) -> Text? {
+fn silence(state: Board, gateway: Gateway, watched: Period) -> Text? {
   for at in reverse 0..state.size {
     if state.banks.any(bank => bank.through(gateway).minutes[at].attempts() > 0) {
       if at >= state.size - grace_minutes { return none }
-      return "has reported no attempts after {span.label(span.start + at)}."
+      return "has reported no attempts after {watched.label(watched.start + at)}."
     }
   }
 
-  "has reported no attempts in this period."
+  "has reported no attempts in this period, or in the day before."
 }
 
 // Looks for the minutes, past their grace, in which most of a connection's results are pending.
-fn backlog(state: Board, gateway: Gateway, span: Period) -> Text? {
+fn backlog(state: Board, gateway: Gateway, watched: Period, span: Period) -> Text? {
   var stuck_minutes = List<Minute>(), names = List<Text>(), total = 0
   for bank in state.banks {
-    minutes = bank.through(gateway).minutes
+    minutes = bank.through(gateway).minutes[span.start - watched.start..]
     stuck = List
-      .filled_by(max(state.size - grace_minutes, 0), at => at)
+      .filled_by(max(minutes.size - grace_minutes, 0), at => at)
       .filter(at => minutes[at].pending * 2 > minutes[at].evidence())
     pending = stuck.sum(at => minutes[at].pending)
     if pending < verdict.min_attempts { continue }

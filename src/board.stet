@@ -1,6 +1,6 @@
 // What's known of every connection, which is the path through one gateway to one bank. Minutes are
-// counted from the start of the period.
-import ./feed { Feed, Feeds, Gateway }
+// counted from the first one that's watched.
+import ./feed { Feeds, Gateway }
 import ./period { Period }
 import ./reading { Reading }
 import ./spell { Spell }
@@ -73,20 +73,21 @@ pub fn Bank.through(self, gateway: Gateway) -> read Connection {
 pub data Board { size: Size, banks: List<Bank> }
   where every bank in banks { bank.a.minutes.size == size and bank.b.minutes.size == size }
 
-// Has each bank that either gateway has a row for in `span`, in the order of their codes.
-pub fn Board.of(feeds: Feeds, history: Period, span: Period) -> Board {
-  codes = feeds.a.ledger.banks(span).union(feeds.b.ledger.banks(span)).keys().sorted()
+// Has each bank that either gateway has a row for in `watched`, in the order of their codes. The
+// first `history_size` minutes give the usual levels.
+pub fn Board.of(feeds: Feeds, watched: Period, history_size: Size) -> Board {
+  codes = feeds.a.ledger.banks(watched).union(feeds.b.ledger.banks(watched)).keys().sorted()
   banks = codes.map(code => Bank {
     name: bank_name(feeds, code),
-    a: connection_to(code, feeds.a, history, span),
-    b: connection_to(code, feeds.b, history, span),
+    a: connection_of(feeds.a.ledger.minutes(code, watched), history_size),
+    b: connection_of(feeds.b.ledger.minutes(code, watched), history_size),
   })
 
-  Board { size: span.size(), banks }
+  Board { size: watched.size(), banks }
 }
 
-fn connection_to(bank: Str, source: Feed, history: Period, span: Period) -> Connection {
-  Connection(source.ledger.minutes(bank, span), Usual.of(source.ledger.minutes(bank, history)))
+fn connection_of(minutes: [Tally], history_size: Size) -> Connection {
+  Connection(minutes, Usual.of(minutes[..history_size]))
 }
 
 fn bank_name(feeds: Feeds, code: Str) -> Text {

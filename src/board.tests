@@ -1,4 +1,5 @@
 import ./ledger { Entry, Slot }
+import ./feed { Feed }
 import ./sketch
 
 test "a connection is down until its recovery has held" {
@@ -22,8 +23,8 @@ test "the board has both gateways' banks, each with its own usual level" {
   feeds.b.ledger.record(Slot { bank: "057", minute: 180 }, entry)
   feeds.b.bank_names["058"] = "GTBank"
 
-  banks = Board.of(feeds, Period { start: 0, end: 180 }, Period { start: 180, end: 181 }).banks
-  expect banks.map(bank => bank.name) == ["057", "GTBank (058)"]
-  expect banks[1].a.usual.level == 2_000 and banks[1].a.is_working(0)
-  expect banks[0].b.usual.basis == :assumed and banks[0].a.minutes == [Tally {}]
+  banks = Board.of(feeds, Period { start: 0, end: 181 }, 180).banks
+  expect banks.map(bank => bank.name) == ["011", "057", "GTBank (058)"]
+  expect banks[2].a.usual.level == 2_000 and banks[2].a.is_working(180)
+  expect banks[1].b.usual.basis == :assumed and banks[1].a.minutes == List.filled(181, Tally {})
 }

@@ -250,10 +250,23 @@ test "an outage that ends in silence stays open" {
     Peers.draw("058", "XX________", "==========")
     run = run_command("--last 10m")
     expect run.exit_code == 1
-    expect run.stdout.contains("1. 09:50 or earlier, OPEN: connection from Alpha to GTBank (058)")
+    expect run.stdout.contains("1. 09:50, OPEN: connection from Alpha to GTBank (058)")
     expect run.stdout.contains(
       "Last seen failing at 09:51. Nothing since is enough to show a recovery."
     )
+  })
+}
+
+test "an outage from before the period is shown only if it wasn't seen to end" {
+  with_gateways(() => {
+    Peers.draw("057", "XX========", "==========")
+    Peers.add("beta", "011", 27 * 60, `{"91":50}`)
+    Peers.add("alpha", "058", 11 * 60, `{"91":50}`)
+    run = run_command("--last 8m")
+    expect run.exit_code == 1 and not run.stdout.contains("Zenith")
+    expect run.stdout.contains("1. 2027-02-28 23:00, OPEN: connection from Alpha to GTBank (058)")
+    expect run_command("--last 9m").stdout.contains("2. 09:50 to 09:52 (2 minutes)")
+    expect run_command("").stdout.contains("1. 2027-02-28 07:00 or earlier, OPEN")
   })
 }
 
@@ -280,6 +293,7 @@ test "a gateway's recovery doesn't speak for its silent connections" {
     expect run.stdout.contains("1. 09:45 to 09:47 (2 minutes): gateway Alpha")
     expect run.stdout.contains("Alpha to Zenith (057) hasn't been seen to recover.")
     expect run.stdout.contains("Alpha to GTBank (058) wasn't seen to recover until 09:55.")
+    expect run_command("--last 1m").stdout.contains("Zenith (057) hasn't been seen to recover.")
   })
 }
 
@@ -317,7 +331,8 @@ test "a gateway that has gone quiet is pointed out" {
     run = run_command("")
     expect run.stdout.contains("Warning: Alpha has reported no attempts after 09:54.")
     expect run.stdout.count("Warning") == 1
-    expect run_command("--last 4m").stdout.count("has reported no attempts in this period.") == 2
+    expect run_command("--until 2027-03-01T08:00:00Z").stdout.count("no attempts in this period")
+      == 2
   })
 }
 

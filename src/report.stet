@@ -8,14 +8,25 @@ import ./feed { Feeds, Gateway }
 import ./period { Period }
 import ./timeline { Incident }
 
-pub type Report { span: Period, feeds: read Feeds, state: Board, incidents: List<Incident> }
+// `span` is the period that was asked for, and `watched` is that together with its history.
+pub type Report {
+  span: Period,
+  watched: Period,
+  feeds: read Feeds,
+  state: Board,
+  incidents: List<Incident>,
+}
 
+// The history is judged too. Otherwise an outage that had ended in silence would pass for over as
+// soon as its last failure slid out of the period.
 pub fn Report.new(feeds: Feeds, history: Period, span: Period) -> Report {
-  require span.size() > 0
+  require span.size() > 0 and history.end == span.start
 
-  state = Board.of(feeds, history, span)
-  incidents = timeline.find_incidents(state)
-  Report { span, feeds, state, incidents }
+  watched = Period { start: history.start, end: span.end }
+  state = Board.of(feeds, watched, history.size())
+  incidents =
+    timeline.find_incidents(state).filter(incident => incident.lingers_at(state, history.size()))
+  Report { span, watched, feeds, state, incidents }
 }
 
 pub fn Report.has_open_trouble(self) -> Bool {
@@ -33,7 +44,7 @@ fn Report.count_now(self, passes: fn(Connection, Size) -> Bool) -> Int {
 pub fn Report.text(self) -> Text {
   var sections: List<List<Text>> = [@heading(), @summary()]
   for at, incident in @incidents {
-    story = Account(incident, @span, @feeds, @state)
+    story = Account(incident, @watched, @feeds, @state)
     sections.push(["{at + 1}. {story.title()}"] + story.details().map(line => "   {line}"))
   }
 
@@ -56,7 +67,7 @@ fn Report.heading(self) -> List<Text> {
       lines.push("INCOMPLETE: couldn't read all of {source.name}'s counts: {problem}")
     }
 
-    for warning in blind_spot.warnings(@state, gateway, source, @span) {
+    for warning in blind_spot.warnings(@state, gateway, source, @watched, @span) {
       lines.push("Warning: {warning}")
     }
   }
@@ -69,7 +80,7 @@ fn Report.summary(self) -> List<Text> {
   for at, incident in @incidents {
     if incident.spell.recovered is none {
       lines.push(
-        "Call {Account(incident, @span, @feeds, @state).whom_to_call()} (incident {at + 1})."
+        "Call {Account(incident, @watched, @feeds, @state).whom_to_call()} (incident {at + 1})."
       )
     }
   }

@@ -1,5 +1,5 @@
 // Joins a verdict for each minute into spells of trouble. The same rule serves for a connection, a
-// bank and a gateway. Minutes are counted from the start of the period.
+// bank and a gateway. Minutes are positions in the list of verdicts.
 import ./verdict { Verdict }
 
 const hold_minutes = 10

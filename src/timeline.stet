@@ -24,6 +24,24 @@ pub fn Cause.covers(self, gateway: Gateway, bank: Int) -> Bool {
 // in which it still explains a failure.
 pub data Incident { cause: Cause, spell: Spell, reach: Spell }
 
+// Returns true unless the incident, and the trouble on every connection that it left down, was over
+// by this minute.
+pub fn Incident.lingers_at(self, state: Board, at: Size) -> Bool {
+  claim if any later in at..state.size { @spell.has(later) } { result }
+
+  end = @spell.recovered else return true
+  end > at or any bank in 0..state.banks.size {
+    Gateway.all.any(gateway => @left_down(state, gateway, bank) is some(down) and down.has(at))
+  }
+}
+
+// Returns the spell of a connection that this incident covered, and that was still down at its end.
+pub fn Incident.left_down(self, state: Board, gateway: Gateway, bank: Size) -> Spell? {
+  end = try @spell.recovered
+  if not @cause.covers(gateway, bank) { return none }
+  state.banks[bank].through(gateway).spells.first_where(down => down.start < end and down.has(end))
+}
+
 fn is_explained(incidents: [Incident], gateway: Gateway, bank: Int, at: Int) -> Bool {
   incidents.any(incident => incident.cause.covers(gateway, bank) and incident.reach.has(at))
 }
