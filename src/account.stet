@@ -117,9 +117,7 @@ fn Account.stragglers(self, end: Size) -> List<Text> {
 fn Account.routes(self) -> List<Text> {
   match @incident.cause {
     :gateway(gateway) => @detours(feed.other(gateway), @banks_hit(gateway))
-    :bank(_) => [
-      "No route: changing gateways {if @is_open() { "won't help" } else { "wouldn't have helped" }}.",
-    ]
+    :bank(_) => ["No route {if @is_open() { "is" } else { "was" }} known to work."]
     :connection(gateway, bank) => @detours(feed.other(gateway), [@state.banks[bank]])
   }
 }

@@ -198,7 +198,7 @@ test "a morning with each kind of incident" {
          It failed through both gateways.
          Through Alpha: 285 faults in 300 attempts (95.0%). Usually 5.0% (assumed).
          Through Beta: 285 faults in 300 attempts (95.0%). Usually 5.0% (assumed).
-         No route: changing gateways wouldn't have helped.
+         No route was known to work.
 
       2. 09:40 to 09:42 (2 minutes): connection from Alpha to GTBank (058)
          Through Alpha: 190 faults in 200 attempts (95.0%). Usually 5.0% (assumed).
@@ -300,7 +300,7 @@ test "a gateway's recovery doesn't speak for its silent connections" {
 test "with one gateway unread, no bank is blamed and no route is offered" {
   with_gateways(() => {
     Peers.draw("058", "==XXX", "==XXX")
-    expect run_command("").stdout.contains("No route: changing gateways won't help.")
+    expect run_command("").stdout.contains("No route is known to work.")
 
     set_peer("beta", :down)
     run = run_command("")
