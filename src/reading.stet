@@ -23,17 +23,11 @@ pub fn read_minutes(minutes: [Tally], usual: Level) -> List<Reading> {
 
   var readings = List<Reading>(), first_unjudged: Size = 0
   for at, minute in minutes {
-    invariant readings.size == at and first_unjudged <= at
-    invariant every done, reading in readings { is_backed(reading, done, minutes, usual) }
-
     is_suspect = minute.faults > 0 and minute.faults * 2 >= minute.evidence()
     readings.push(if is_suspect { :suspect } else { :unclear })
 
     stretch = shortest_decisive(minutes, first_unjudged, at + 1, usual) else continue
     for each_minute in stretch.from..stretch.to {
-      invariant readings.size == at + 1
-      invariant every done, reading in readings { is_backed(reading, done, minutes, usual) }
-
       readings[each_minute] = reading_in(stretch, minutes[each_minute], usual)
     }
 

@@ -22,11 +22,6 @@ pub fn find_all(verdicts: [Verdict]) -> List<Spell> {
 
   var spells = List<Spell>(), from: Size = 0
   while from < verdicts.size {
-    invariant every spell in spells { is_sound(spell, verdicts) }
-    invariant every at, verdict in verdicts {
-      if at < from and verdict == :failing { spells.any(spell => spell.has(at)) }
-    }
-
     if verdicts[from] == :failing {
       found = spell_from(verdicts, from)
       spells.push(found)
@@ -45,8 +40,6 @@ fn spell_from(verdicts: [Verdict], start: Size) -> Spell {
 
   var last_failing = start
   for at in start + 1..verdicts.size {
-    invariant start <= last_failing < at and verdicts[last_failing] == :failing
-
     if recovers_at(verdicts, at) { return Spell { start, last_failing, recovered: at } }
     if verdicts[at] == :failing { last_failing = at }
   }

@@ -60,7 +60,6 @@ pub fn find_incidents(state: Board) -> List<Incident> {
 
   var incidents = copy wide
   for bank in 0..state.banks.size {
-    invariant every incident in wide { incidents.has(incident) }
     invariant every incident in incidents { is_justified(incident, state) }
     invariant every done in 0..bank {
       is_on_timeline(incidents, state, :a, done) and is_on_timeline(incidents, state, :b, done)

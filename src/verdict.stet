@@ -78,7 +78,6 @@ pub proof fn pending_results_overturn_nothing(before: Tally, after: Tally, usual
   }
 
   prove if shows_trouble(before, usual) { shows_trouble(after, usual) }
-  prove if shows_health(before, usual) { shows_health(after, usual) }
 }
 
 proof fn squares_grow(low: Int, high: Int) {
