@@ -3,9 +3,11 @@
 ## Open questions
 
 - **What do the real gateways' APIs look like?** SPEC.md doesn't say. The program expects both to
-  serve the same small API, with ISO 8583 / NIP response codes and the same bank codes.
+  serve the API in README.md, with ISO 8583 / NIP response codes and the same bank codes.
 - **How many attempts are "enough", and how bad is "trouble"?** SPEC.md gives no numbers. Ours
-  haven't been tried on real traffic.
+  haven't been tried on real traffic. With them, a connection that has under two attempts a minute is
+  never judged.
+- **Should results that stay pending become an incident?** For now they only get a warning.
 
 ## Rules that must always hold
 
@@ -17,3 +19,25 @@
 5. A connection that shows trouble is never left off the timeline.
 6. We're never told that a route works unless payments were seen to succeed on it.
 7. A gateway that couldn't be read never looks like good news.
+
+## Other rules
+
+- The minute that's still running is left out. `--until` can't be in the future.
+- Nothing is saved between runs. The 24 hours before the period are judged too, so an outage from
+  then is shown unless it was seen to end. One that went silent before that needs a longer `--last`.
+- An unknown response code counts as a fault, and the report lists it.
+- Of two rows with the same minute, bank and revision, the one fetched later stands.
+- A call is tried up to three times. A bad row spoils its page and ends that gateway's reading, but
+  the pages before it are kept. The period is fetched before its history.
+- The usual level needs three hours with 20 settled attempts each, or else 5% is assumed. It's never
+  over 25%, so a connection that's always far worse than that is always an incident.
+- An incident's figures leave out customer mistakes. The table of totals has them.
+- Failures through a gateway that's down aren't held against a bank.
+- Both gateways can be blamed at once. Trouble in a switch that they share would look like that.
+- A bank has recovered when either route works. A gateway has when at least as many of its
+  connections work as are still down. Connections that lag behind are listed under the incident.
+- A gateway's or a bank's incident also explains its connections' failures for up to five minutes on
+  either side. A connection that fails for longer gets its own incident.
+- A past incident's other route "worked" if it was never down, and was working for half of the time.
+- There's a warning if a gateway has no attempts in the last five minutes, or if a connection has 20
+  or more results pending in older minutes that are mostly pending. Warnings don't change the exit code.
