@@ -297,6 +297,19 @@ test "a gateway's recovery doesn't speak for its silent connections" {
   })
 }
 
+test "a connection that goes down just after its gateway's recovery is named" {
+  with_gateways(() => {
+    fine = "=".repeat(16)
+    for bank in ["011", "033", "044"] { Peers.draw(bank, "=XX=============", fine) }
+    Peers.draw("058", "=XXXXX==========", fine)
+    Peers.draw("057", "====X___________", fine)
+    run = run_command(each("", "--last 1m"))
+    expect run.exit_code == 1
+      and run.stdout.contains("1. 09:45 to 09:47 (2 minutes): gateway Alpha")
+    expect run.stdout.contains("Alpha to Zenith (057) hasn't been seen to recover.")
+  })
+}
+
 test "with one gateway unread, no bank is blamed and no route is offered" {
   with_gateways(() => {
     Peers.draw("058", "==XXX", "==XXX")

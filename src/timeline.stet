@@ -27,17 +27,18 @@ pub data Incident { cause: Cause, spell: Spell, reach: Spell }
 // Returns true unless the incident, and the trouble on every connection that it left down, was over
 // by this minute.
 pub fn Incident.lingers_at(self, state: Board, at: Size) -> Bool {
-  claim if any later in at..state.size { @spell.has(later) } { result }
+  claim if any later in at..state.size { @reach.has(later) } { result }
 
-  end = @spell.recovered else return true
+  end = @reach.recovered else return true
   end > at or any bank in 0..state.banks.size {
     Gateway.all.any(gateway => @left_down(state, gateway, bank) is some(down) and down.has(at))
   }
 }
 
-// Returns the spell of a connection that this incident covered, and that was still down at its end.
+// Returns the spell of a connection that this incident covered, and that was still down at the end
+// of its reach. One that only failed within the reach has no incident of its own to show it.
 pub fn Incident.left_down(self, state: Board, gateway: Gateway, bank: Size) -> Spell? {
-  end = try @spell.recovered
+  end = try @reach.recovered
   if not @cause.covers(gateway, bank) { return none }
   state.banks[bank].through(gateway).spells.first_where(down => down.start < end and down.has(end))
 }
