@@ -144,11 +144,12 @@ fn Account.detours(self, other: Gateway, banks: [read Bank]) -> List<Text> {
     .map(((lead, group)) => "{lead} {group.join(", ")}.")
 }
 
-// Returns the banks that were failing through this gateway at some point in the incident.
+// Returns the banks that were failing through this gateway at some point in the incident's reach.
 fn Account.banks_hit(self, gateway: Gateway) -> List<read Bank> {
+  end = @incident.reach.recovered else @state.size
   var hit = List<read Bank>()
   for bank in @state.banks {
-    if any at in @incident.spell.start..@end() { bank.through(gateway).is_failing(at) } {
+    if any at in @incident.reach.start..end { bank.through(gateway).is_failing(at) } {
       hit.push(bank)
     }
   }

@@ -310,6 +310,16 @@ test "a connection that goes down just after its gateway's recovery is named" {
   })
 }
 
+test "a connection that failed just before its gateway is named, and gets a route" {
+  with_gateways(() => {
+    Peers.draw("057", "=X______", "========")
+    for bank in ["011", "033", "044"] { Peers.draw(bank, "====XXXX", "========") }
+    run = run_command("")
+    expect run.stdout.contains("4 of 4 banks failed through it: 011, 033, 044, Zenith (057).")
+    expect run.stdout.contains("Route: Beta works for 011, 033, 044, Zenith (057).")
+  })
+}
+
 test "with one gateway unread, no bank is blamed and no route is offered" {
   with_gateways(() => {
     Peers.draw("058", "==XXX", "==XXX")
