@@ -3,7 +3,7 @@ import json { Json }
 import time
 import ./ledger { Entry, Ledger, Slot }
 import ./period
-import ./tally { Tally }
+import ./tally { Outcome, Tally }
 
 pub type Gateway = a | b
 
@@ -33,6 +33,32 @@ pub data Row is Json {
   outcomes: Map<Text, u32>,
 } where is_whole_minute(minute), "minute must be a whole minute, in 1970 or later"
 
+pub spec fn Row.is_for(self, slot: Slot) -> Bool {
+  slot.bank == @bank and slot.minute * 60 == @minute.to_parts().0
+}
+
+// The entry has this row's revision, and each of its attempts under the right outcome.
+pub spec fn Row.is_counted_as(self, entry: Entry) -> Bool {
+  entry.revision == @revision
+    and entry.tally.succeeded == @count_of(:succeeded)
+    and entry.tally.mistakes == @count_of(:mistake)
+    and entry.tally.faults == @count_of(:fault)
+    and entry.tally.pending == @count_of(:pending)
+}
+
+spec fn Row.count_of(self, outcome: Outcome) -> Int {
+  @outcomes.entry_list().sum(each => {
+    if tally.outcome_of(each.key) == outcome { Int(each.value) } else { 0 }
+  })
+}
+
+pub fn Row.slot(self) -> Slot {
+  claim @is_for(result)
+
+  minute = period.minute_of(@minute.moment()) else panic("a Row's minute is in range")
+  Slot { bank: @bank, minute }
+}
+
 pub data Page is Json { rows: List<Row>, next: Text? = none }
 
 pub data Feed {
@@ -44,12 +70,21 @@ pub data Feed {
 }
 
 pub fn Feed.add(edit self, row: Row) {
-  minute = period.minute_of(row.minute.moment()) else panic("a Row's minute is in range")
+  // The row replaces its own bank's minute, unless that has a higher revision, and no other.
+  claim @ledger.entries.get(row.slot()) is some(now)
+    and match (old @ledger).entries.get(row.slot()) {
+      some(held) if held.revision > row.revision => now == held
+      else => row.is_counted_as(now)
+    }
+
+  claim every slot: Slot {
+    row.is_for(slot) or @ledger.entries.get(slot) == (old @ledger).entries.get(slot)
+  }
+
+  claim @problem == old @problem
+
   counts = row.outcomes.map((code, count) => (code, count))
-  @ledger.record(
-    Slot { bank: row.bank, minute },
-    Entry { revision: row.revision, tally: Tally.of(counts) },
-  )
+  @ledger.record(row.slot(), Entry { revision: row.revision, tally: Tally.of(counts) })
 
   if row.bank_name is some(name) and not name.is_blank() { @bank_names[row.bank] = name }
   for (code, count) in counts {

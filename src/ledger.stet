@@ -1,7 +1,7 @@
 // One gateway's counts, by bank and minute. A gateway revises a minute as its pending results come
 // in, and each revision holds the whole minute, so it replaces the ones before it.
 import ./period { Minute, Period }
-import ./tally { Tally }
+import ./tally { Outcome, Tally }
 
 pub data Slot { bank: Text, minute: Minute }
 pub data Entry { revision: Size, tally: Tally }
@@ -33,7 +33,12 @@ pub fn Ledger.minutes(self, bank: Str, span: Period) -> List<Tally> {
   List.filled_by(span.size(), at => @tally_at(bank, span.start + at))
 }
 
-fn Ledger.tally_at(self, bank: Str, minute: Minute) -> Tally {
+pub fn Ledger.tally_at(self, bank: Str, minute: Minute) -> Tally {
+  claim result == match @entries.get(Slot { bank, minute }) {
+    some(entry) => entry.tally
+    none => Tally {}
+  }
+
   @entries.get(Slot { bank, minute })?.tally else Tally {}
 }
 
@@ -52,12 +57,23 @@ pub fn Ledger.banks(self, span: Period) -> Set<Text> {
 }
 
 pub fn Ledger.total(self, span: Period) -> Tally {
-  // Each attempt in the period is counted once.
+  // Each attempt in the period is counted once, and under its own outcome.
   claim result.attempts() == @entries.entry_list().sum(each => {
     if span.has(each.key.minute) { each.value.tally.attempts() } else { 0 }
   })
 
+  claim result.succeeded == @count_of(span, :succeeded)
+  claim result.mistakes == @count_of(span, :mistake)
+  claim result.faults == @count_of(span, :fault)
+  claim result.pending == @count_of(span, :pending)
+
   tally.total(@entries.entry_list().map(each => {
     if span.has(each.key.minute) { each.value.tally } else { Tally {} }
   }))
+}
+
+pub spec fn Ledger.count_of(self, span: Period, outcome: Outcome) -> Int {
+  @entries.entry_list().sum(each => {
+    if span.has(each.key.minute) { each.value.tally.under(outcome) } else { 0 }
+  })
 }

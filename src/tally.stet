@@ -62,6 +62,15 @@ spec fn count_of(counts: [(Text, u32)], outcome: Outcome) -> Int {
   counts.sum(((code, count)) => if outcome_of(code) == outcome { Int(count) } else { 0 })
 }
 
+pub spec fn Tally.under(self, outcome: Outcome) -> Int {
+  match outcome {
+    :succeeded => @succeeded
+    :mistake => @mistakes
+    :fault => @faults
+    :pending => @pending
+  }
+}
+
 pub fn Tally.failed(self) -> Int { @mistakes + @faults }
 
 pub fn Tally.attempts(self) -> Int { @succeeded + @failed() + @pending }
@@ -87,6 +96,13 @@ pub fn total(tallies: [Tally]) -> Tally {
 test "codes are sorted into outcomes" {
   counts: List<(Text, u32)> = [("00", 90), ("51", 4), ("07", 1), ("91", 2), ("97", 1), ("09", 7)]
   expect Tally.of(counts) == Tally { succeeded: 90, mistakes: 5, faults: 3, pending: 7 }
+}
+
+// The claims take the table on trust, so this spells it out again.
+test "every two-digit code has the outcome that it should" {
+  known = List.filled_by(100, number => number.zero_pad(2)).filter(code => is_known(code))
+  listed = Outcome.all.map(outcome => known.filter(code => outcome_of(code) == outcome).join(" "))
+  expect listed == ["00", "07 08 13 14 26 51 54 55 57 61 65 75 94", "06 68 91 92 96 97", "09"]
 }
 
 test "an unknown code is a fault" {
