@@ -61,6 +61,10 @@ pub fn Row.slot(self) -> Slot {
 
 pub data Page is Json { rows: List<Row>, next: Text? = none }
 
+pub spec fn Page.has(self, slot: Slot, entry: Entry) -> Bool {
+  any row in @rows { row.is_for(slot) and row.is_counted_as(entry) }
+}
+
 pub data Feed {
   name: Text,
   ledger: Ledger = Ledger.new(),
@@ -69,7 +73,22 @@ pub data Feed {
   problem: Text? = none,  // why the gateway couldn't be read in full
 }
 
-pub fn Feed.add(edit self, row: Row) {
+pub fn Feed.add_page(edit self, page: Page) {
+  claim every row in page.rows { @has_seen(row) }
+  claim every row: Row {
+    if (old self).has_seen(row) { @has_seen(row) }
+  }
+
+  claim every slot, entry in @ledger.entries {
+    (old @ledger).entries.get(slot) == entry or page.has(slot, entry)
+  }
+
+  claim @problem == old @problem
+
+  for row in page.rows { @add(row) }
+}
+
+fn Feed.add(edit self, row: Row) {
   // The row replaces its own bank's minute, unless that has a higher revision, and no other.
   claim @ledger.entries.get(row.slot()) is some(now)
     and match (old @ledger).entries.get(row.slot()) {
@@ -90,6 +109,11 @@ pub fn Feed.add(edit self, row: Row) {
   for (code, count) in counts {
     if count > 0 and not tally.is_known(code) { @unknown_codes.add(code) }
   }
+}
+
+// This row's minute is in the ledger, at its revision or a higher one.
+pub spec fn Feed.has_seen(self, row: Row) -> Bool {
+  any slot, entry in @ledger.entries { row.is_for(slot) and entry.revision >= row.revision }
 }
 
 pub data Feeds { a: Feed, b: Feed }

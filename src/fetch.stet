@@ -3,7 +3,8 @@ import error
 import tasks
 import time
 import web
-import ./feed { Feed, Page }
+import ./feed { Feed, Page, Row }
+import ./ledger { Entry, Slot }
 import ./period { Period }
 
 pub type Source { name: Text, api: web.Client }
@@ -25,17 +26,25 @@ fn Source.new(name: Str, api: web.Client) -> Source {
 // Reads the periods in order. A gateway that's down may well not answer here either, so this
 // doesn't fail. It keeps the pages that came, and notes the problem.
 pub fn Source.read(self, spans: [Period], time_limit: Duration) -> Feed {
+  // No fetched row is lost, except to a revision that's at least as high.
+  claim has_every_row(result)
+
+  // Each minute that's counted has the attempts of just one fetched row.
+  claim every slot, entry in result.ledger.entries { was_fetched(slot, entry) }
+
+  // There's a problem unless every period was read to its end, and only if a call went wrong.
+  claim (result.problem is none) == (Source.read_pages never failed)
+  claim if result.problem is none {
+    every span in spans { Source.read_pages(span: span) returned _ }
+  }
+
   var fetched = Feed { name: @name }
   _ = tasks.within(time_limit, () => {
-    for span in spans {
-      @read_pages(span, edit fetched) catch e {
-        fetched.problem = if tasks.is_canceled() {
-          "it took over {time_limit}"
-        } else {
-          e.operator_message()
-        }
-
-        break
+    @read_spans(spans, edit fetched) catch e {
+      fetched.problem = if tasks.is_canceled() {
+        "it took over {time_limit}"
+      } else {
+        e.operator_message()
       }
     }
   })
@@ -43,17 +52,76 @@ pub fn Source.read(self, spans: [Period], time_limit: Duration) -> Feed {
   fetched
 }
 
+fn Source.read_spans(self, spans: [Period], edit fetched: Feed) {
+  claim adds_the_pages(old fetched, fetched)
+
+  for span in spans {
+    invariant adds_the_pages(old fetched, fetched)
+
+    @read_pages(span, edit fetched)
+  }
+}
+
 fn Source.read_pages(self, span: Period, edit fetched: Feed) {
-  from = time.Timestamp.of(period.start_of(span.start))
-  to = time.Timestamp.of(period.start_of(span.end))
-  var page = @api.get_json<Page>("/outcomes?from={from}&to={to}"), followed = Set<Text>()
+  claim adds_the_pages(old fetched, fetched)
+
+  // It starts at the first page and skips none.
+  claim before Source.page(_, asked, cursor) {
+    asked == span
+      and if cursor is none {
+        Source.page never called
+      } else {
+        last Source.page returned previous and previous.next == cursor
+      }
+  }
+
+  // It only succeeds if every page came, and the last one said that it was the last.
+  claim if succeeds { web.Client.get_json never failed }
+  claim if succeeds {
+    last web.Client.get_json<Page> returned final and (final.next else "") == ""
+  }
+
+  var next: Text? = none, followed = Set<Text>()
   loop {
-    for row in page.rows { fetched.add(row) }
+    invariant adds_the_pages(old fetched, fetched)
+
+    page = @page(span, next)
+    fetched.add_page(page)
 
     cursor = page.next else return
     if cursor.is_empty() { return }
     if followed.has(cursor) { fail error.new(502, "its pages go round in a circle") }
     followed.add(cursor)
-    page = @api.get_json<Page>("/outcomes?from={from}&to={to}&cursor={cursor}")
+    next = cursor
   }
+}
+
+fn Source.page(self, span: Period, next: Text?) -> Page {
+  from = time.Timestamp.of(period.start_of(span.start))
+  to = time.Timestamp.of(period.start_of(span.end))
+  match next {
+    some(cursor) => @api.get_json<Page>("/outcomes?from={from}&to={to}&cursor={cursor}")
+    none => @api.get_json<Page>("/outcomes?from={from}&to={to}")
+  }
+}
+
+// The feed has gained the rows of the pages that came, and nothing else.
+spec fn adds_the_pages(before: Feed, after: Feed) -> Bool {
+  has_every_row(after)
+    and (every row: Row {
+      if before.has_seen(row) { after.has_seen(row) }
+    })
+    and every slot, entry in after.ledger.entries {
+      before.ledger.entries.get(slot) == entry or was_fetched(slot, entry)
+    }
+}
+
+spec fn has_every_row(fetched: Feed) -> Bool {
+  every web.Client.get_json<Page> returned page {
+    every row in page.rows { fetched.has_seen(row) }
+  }
+}
+
+spec fn was_fetched(slot: Slot, entry: Entry) -> Bool {
+  any web.Client.get_json<Page> returned page { page.has(slot, entry) }
 }

@@ -12,14 +12,25 @@ with scenarios
 
 data Served { gateway: Text, at: Moment, json: Text }
 
-// Serves its rows in the order that they were added, a page at a time.
-shared type Gateways { rows: List<Served> = [], page_size: Int = 2 }
+// Serves its rows in the order that they were added, a page at a time. `alpha_script` replaces
+// Alpha's answers to some of its calls, which are numbered from 1.
+shared type Gateways {
+  rows: List<Served> = [],
+  page_size: Int = 2,
+  alpha_calls: Int = 0,
+  alpha_script: Map<Int, FakeResponse> = Map(),
+}
 
 Gateways is Peers {
   fn respond(edit self, request: PeerRequest) -> FakeResponse {
     // A gateway never gets the other's token.
     expect request.header("authorization") == "Bearer {request.peer}-token"
     expect request.route == ["GET", "outcomes"]
+
+    if request.peer == "alpha" {
+      @alpha_calls += 1
+      if @alpha_script.get(@alpha_calls) is some(response) { return response }
+    }
 
     from = time.parse(request.query["from"]) else panic("from is a time")
     to = time.parse(request.query["to"]) else panic("to is a time")
@@ -33,6 +44,10 @@ Gateways is Peers {
       body: "\{\"rows\":[{rows[first..end].map(row => row.json).join(",")}],\"next\":{next}\}",
     }
   }
+}
+
+fn Gateways.answer_call(edit self, number: Int, response: FakeResponse) {
+  @alpha_script[number] = response
 }
 
 fn Gateways.add(
@@ -149,6 +164,43 @@ test "a page that makes no sense is refused" {
     set_peer_behavior("beta", Behavior { body: "\{\"rows\":[{row.replace(good, bad)}]\}" })
     run = run_command("")
     expect run.exit_code == 3 and totals(run, "Beta") == "0 0 0 0 0"
+  })
+}
+
+// Alpha has three pages for the period, and then one for the history.
+test "whichever page is bad, the report is incomplete and keeps the pages before it" {
+  (call, kept) = each((1, "0 0 0 0 0"), (2, "20 13 2 0 5"), (3, "20 16 2 1 1"), (4, "20 16 2 1 1"))
+  with_gateways(() => {
+    add_revised_minutes()
+    Peers.answer_call(call, FakeResponse { body: `{"error":"try later"}` })
+    run = run_command("")
+    expect run.exit_code == 3 and totals(run, "Alpha") == kept and Peers.alpha_calls == call
+  })
+}
+
+test "a call is tried three times, and no more" {
+  status = each(429, 500, 502, 503, 504)
+  (failures, exit_code, counted) = each((2, 0, "20 16 2 1 1"), (3, 3, "20 13 2 0 5"))
+  with_gateways(() => {
+    add_revised_minutes()
+    for call in 2..2 + failures { Peers.answer_call(call, FakeResponse { status }) }
+    run = run_command("")
+    expect run.exit_code == exit_code and totals(run, "Alpha") == counted
+  })
+}
+
+test "rows that weren't asked for, or are sent for both periods, aren't counted twice" {
+  rows = ["09:00", "08:59", "08:50", "08:49"].map(minute => {
+    `{"minute":"2027-03-01TMINUTE:00Z","bank":"058","revision":1,"outcomes":{"00":5}}`.replace(
+      "MINUTE",
+      minute,
+    )
+  })
+
+  with_gateways(() => {
+    set_peer_behavior("beta", Behavior { body: "\{\"rows\":[{rows.join(",")}],\"next\":\"\"\}" })
+    run = run_command("--last 10m")
+    expect run.exit_code == 0 and totals(run, "Beta") == "10 10 0 0 0"
   })
 }
 
