@@ -1,6 +1,6 @@
 // What's known of every connection, which is the path through one gateway to one bank. Minutes are
 // counted from the first one that's watched.
-import ./feed { Feeds, Gateway }
+import ./feed { Feed, Feeds, Gateway }
 import ./period { Period }
 import ./reading { Reading }
 import ./spell { Spell }
@@ -61,7 +61,7 @@ pub fn Connection.last_worked(self, at: Size) -> Size? {
   none
 }
 
-pub data Bank { name: Text, a: Connection, b: Connection }
+pub data Bank { code: Text, name: Text, a: Connection, b: Connection }
 
 pub fn Bank.through(self, gateway: Gateway) -> read Connection {
   match gateway {
@@ -76,14 +76,31 @@ pub data Board { size: Size, banks: List<Bank> }
 // Has each bank that either gateway has a row for in `watched`, in the order of their codes. The
 // first `history_size` minutes give the usual levels.
 pub fn Board.of(feeds: Feeds, watched: Period, history_size: Size) -> Board {
-  codes = feeds.a.ledger.banks(watched).union(feeds.b.ledger.banks(watched)).keys().sorted()
+  require history_size <= watched.size()
+  claim result.is_true_to(feeds, watched)
+  claim every bank in result.banks {
+    bank.a.usual == Usual.of(bank.a.minutes[..history_size])
+      and bank.b.usual == Usual.of(bank.b.minutes[..history_size])
+  }
+
+  codes = in_order(feeds.a.ledger.banks(watched).union(feeds.b.ledger.banks(watched)))
   banks = codes.map(code => Bank {
+    code,
     name: bank_name(feeds, code),
     a: connection_of(feeds.a.ledger.minutes(code, watched), history_size),
     b: connection_of(feeds.b.ledger.minutes(code, watched), history_size),
   })
 
   Board { size: watched.size(), banks }
+}
+
+fn in_order(codes: Set<Text>) -> List<Text> {
+  claim every code in codes { result.has(code) }
+  claim every later, code in result {
+    every earlier in 0..later { result[earlier] != code }
+  }
+
+  codes.keys().sorted()
 }
 
 fn connection_of(minutes: [Tally], history_size: Size) -> Connection {
@@ -93,4 +110,30 @@ fn connection_of(minutes: [Tally], history_size: Size) -> Connection {
 fn bank_name(feeds: Feeds, code: Str) -> Text {
   name = feeds.a.bank_names.get(code) else feeds.b.bank_names.get(code) else return code
   "{name} ({code})"
+}
+
+// Every bank that has a row is on the board once, and its two connections hold its own minutes from
+// the two different gateways.
+pub spec fn Board.is_true_to(self, feeds: Feeds, watched: Period) -> Bool {
+  @size == watched.size()
+    and @has_banks_of(feeds.a, watched)
+    and @has_banks_of(feeds.b, watched)
+    and (every later, bank in @banks {
+      every earlier in 0..later { @banks[earlier].code != bank.code }
+    })
+    and every bank in @banks {
+      bank.a.holds(feeds.a, bank.code, watched) and bank.b.holds(feeds.b, bank.code, watched)
+    }
+}
+
+spec fn Board.has_banks_of(self, source: Feed, watched: Period) -> Bool {
+  every slot, _ in source.ledger.entries {
+    if watched.start <= slot.minute < watched.end { @banks.any(bank => bank.code == slot.bank) }
+  }
+}
+
+spec fn Connection.holds(self, source: Feed, code: Str, watched: Period) -> Bool {
+  @minutes.size == watched.size() and every at, counted in @minutes {
+    counted == source.ledger.tally_at(code, watched.start + at)
+  }
 }

@@ -1,5 +1,4 @@
 import ./ledger { Entry, Slot }
-import ./feed { Feed }
 import ./sketch
 
 test "a connection is down until its recovery has held" {

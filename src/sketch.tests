@@ -30,7 +30,7 @@ pub fn connection(sketch: Str) -> Connection { Connection(minutes(sketch), two_p
 pub fn board_of(rows: [Str]) -> Board {
   banks = List.filled_by(rows.size, at => {
     (a, some(b)) = rows[at].cut(' ') else panic("a row has two sketches")
-    Bank { name: "Bank {at}", a: connection(a), b: connection(b) }
+    Bank { code: "{at}", name: "Bank {at}", a: connection(a), b: connection(b) }
   })
 
   Board { size: banks[0].a.minutes.size, banks }
