@@ -22,6 +22,7 @@ pub type Connection {
   claim every each in @spells {
     if each.recovered is some(end) { end < @readings.size and @readings[end] is :working(_) }
   }
+  claim spell.are_spells_of(@spells, verdicts_of(@readings))
 
 pub fn Connection.new(minutes: [Tally], level: Usual) -> Connection {
   claim result.minutes == minutes and result.usual == level
@@ -37,10 +38,24 @@ table verdict_of(each: Reading) -> Verdict {
   :suspect or :unclear => :unclear
 }
 
+pub spec fn verdicts_of(readings: [Reading]) -> [Verdict] {
+  claim result.size == readings.size
+  claim every at, each in readings {
+    (result[at] == :failing) == (each is :failing(_))
+      and (result[at] == :working) == (each is :working(_))
+  }
+
+  readings.map(each => verdict_of(each))
+}
+
 pub fn Connection.is_failing(self, at: Size) -> Bool { @readings[at] is :failing(_) }
 
 // It has failed, and hasn't yet been seen to recover.
-pub fn Connection.is_down(self, at: Size) -> Bool { @spells.any(each => each.has(at)) }
+pub fn Connection.is_down(self, at: Size) -> Bool {
+  claim if at < @minutes.size { result == spell.is_unrecovered(verdicts_of(@readings), at) }
+
+  @spells.any(each => each.has(at))
+}
 
 pub fn Connection.is_working(self, at: Size) -> Bool {
   @readings[at] is :working(_) and not @is_down(at)
@@ -136,4 +151,12 @@ spec fn Connection.holds(self, source: Feed, code: Str, watched: Period) -> Bool
   @minutes.size == watched.size() and every at, counted in @minutes {
     counted == source.ledger.tally_at(code, watched.start + at)
   }
+}
+
+// However long a connection that's down goes without a success, it stays down.
+pub proof fn silence_ends_nothing(route: Connection, from: Size, to: Size) {
+  require from <= to < route.minutes.size and route.is_down(from)
+  require every at in from + 1..to + 1 { route.minutes[at].succeeded == 0 }
+
+  claim route.is_down(to)
 }

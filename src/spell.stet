@@ -13,12 +13,7 @@ pub fn Spell.has(self, at: Int) -> Bool {
 }
 
 pub fn find_all(verdicts: [Verdict]) -> List<Spell> {
-  claim every spell in result { is_sound(spell, verdicts) }
-
-  // No failing minute is left out.
-  claim every at, verdict in verdicts {
-    if verdict == :failing { result.any(spell => spell.has(at)) }
-  }
+  claim are_spells_of(result, verdicts)
 
   var spells = List<Spell>(), from: Size = 0
   while from < verdicts.size {
@@ -57,11 +52,27 @@ fn recovers_at(verdicts: [Verdict], at: Size) -> Bool {
     and hold.count(verdict => verdict == :working) >= min_working_minutes
 }
 
-// A spell begins with trouble, and only ends in a recovery.
+// No failing minute is left out, and the spells come one after another.
+pub spec fn are_spells_of(spells: [Spell], verdicts: [Verdict]) -> Bool {
+  (every spell in spells { is_sound(spell, verdicts) })
+    and (every at, verdict in verdicts {
+      if verdict == :failing { spells.any(spell => spell.has(at)) }
+    })
+    and every later, spell in spells {
+      every earlier in 0..later {
+        spells[earlier].recovered is some(end) and end <= spell.start
+      }
+    }
+}
+
+// A spell begins with trouble, and ends in the first recovery after that.
 pub spec fn is_sound(spell: Spell, verdicts: [Verdict]) -> Bool {
   spell.start <= spell.last_failing < verdicts.size
     and verdicts[spell.start] == :failing
     and verdicts[spell.last_failing] == :failing
+    and (every at in spell.start..(spell.recovered else verdicts.size) {
+      not is_recovery(verdicts, at) and (at <= spell.last_failing or verdicts[at] != :failing)
+    })
     and if spell.recovered is some(end) {
       spell.last_failing < end and is_recovery(verdicts, end)
     } else {
@@ -74,4 +85,13 @@ pub spec fn is_recovery(verdicts: [Verdict], at: Int) -> Bool {
     and verdicts[at] == :working
     and not verdicts[at..min(at + 10, verdicts.size)].has(:failing)
     and verdicts[at..min(at + 10, verdicts.size)].count(verdict => verdict == :working) >= 5
+}
+
+// There was a failing minute, and no recovery from then up to `at`.
+pub spec fn is_unrecovered(verdicts: [Verdict], at: Int) -> Bool {
+  any failed, verdict in verdicts {
+    failed <= at
+      and verdict == :failing
+      and every since in failed..at + 1 { not is_recovery(verdicts, since) }
+  }
 }
