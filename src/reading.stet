@@ -20,14 +20,28 @@ pub type Reading =
 pub fn read_minutes(minutes: [Tally], usual: Level) -> List<Reading> {
   claim result.size == minutes.size
   claim every at, reading in result { is_backed(reading, at, minutes, usual) }
+  claim every at, reading in result { is_faithful(reading, minutes[at], usual) }
+  claim every reading in result { spans_no_failure(reading, result) }
 
   var readings = List<Reading>(), first_unjudged: Size = 0
   for at, minute in minutes {
+    invariant readings.size == at and first_unjudged <= at
+    invariant every done, reading in readings { is_faithful(reading, minutes[done], usual) }
+    invariant every reading in readings { spans_no_failure(reading, readings) }
+    invariant every reading in readings {
+      if reading is :working(judged) { judged.to <= first_unjudged }
+    }
+
+    invariant every waiting in first_unjudged..at { is_faithful(:unclear, minutes[waiting], usual) }
+
     is_suspect = minute.faults > 0 and minute.faults * 2 >= minute.evidence()
     readings.push(if is_suspect { :suspect } else { :unclear })
 
     stretch = shortest_decisive(minutes, first_unjudged, at + 1, usual) else continue
     for each_minute in stretch.from..stretch.to {
+      invariant readings.size == at + 1
+      invariant every done in 0..each_minute { is_faithful(readings[done], minutes[done], usual) }
+
       readings[each_minute] = reading_in(stretch, minutes[each_minute], usual)
     }
 
@@ -44,6 +58,11 @@ fn shortest_decisive(minutes: [Tally], earliest: Size, to: Size, usual: Level) -
     stretch.from >= earliest and stretch.to == to and is_true_to(stretch, minutes)
   }
 
+  // A last minute that has a verdict by itself isn't pooled.
+  claim if earliest < to and not is_faithful(:unclear, minutes[to - 1], usual) {
+    result is some(stretch) and stretch.from == to - 1
+  }
+
   for from in reverse max(earliest, to - max_stretch)..to {
     counted = tally.total(minutes[from..to])
     if verdict.judge(counted, usual) != :unclear { return Stretch { from, to, counted } }
@@ -55,6 +74,12 @@ fn shortest_decisive(minutes: [Tally], earliest: Size, to: Size, usual: Level) -
 // A minute only takes its stretch's verdict if its own attempts agree. That dates an outage from
 // its first faults, and leaves a silent minute unclear.
 fn reading_in(stretch: Stretch, minute: Tally, usual: Level) -> Reading {
+  claim if stretch.counted.succeeded == minute.succeeded
+      and stretch.counted.faults == minute.faults
+      and stretch.counted.pending == minute.pending {
+    is_faithful(result, minute, usual)
+  }
+
   match verdict.judge(stretch.counted, usual) {
     :failing if verdict.looks_bad(minute, usual) => :failing(stretch)
     :working if verdict.looks_fine(minute, usual) => :working(stretch)
@@ -85,4 +110,15 @@ spec fn is_true_to(stretch: Stretch, minutes: [Tally]) -> Bool {
       == minutes[stretch.from..stretch.to].sum(minute => minute.succeeded)
     and stretch.counted.faults == minutes[stretch.from..stretch.to].sum(minute => minute.faults)
     and stretch.counted.pending == minutes[stretch.from..stretch.to].sum(minute => minute.pending)
+}
+
+// A minute that shows trouble or health by itself is never drowned out by those around it.
+pub spec fn is_faithful(reading: Reading, minute: Tally, usual: Int) -> Bool {
+  (not verdict.shows_trouble(minute, usual) or reading is :failing(_))
+    and (not verdict.shows_health(minute, usual) or reading is :working(_))
+}
+
+spec fn spans_no_failure(reading: Reading, readings: [Reading]) -> Bool {
+  :working(stretch) = reading else return true
+  every at in stretch.from..stretch.to { readings.get(at) is not some(:failing(_)) }
 }
