@@ -78,6 +78,7 @@ fn gateway_incidents(state: Board, gateway: Gateway) -> List<Incident> {
   claim every incident in result { is_justified(incident, state) }
 
   verdicts = List.filled_by(state.size, at => gateway_verdict(state, gateway, at))
+  proof recoveries_are_seen(:gateway(gateway), state, verdicts)
   routes = state.banks.flat_map(bank => bank.through(gateway).spells)
   spell.find_all(verdicts).map(found => Incident {
     cause: :gateway(gateway),
@@ -104,6 +105,7 @@ fn bank_incidents(state: Board, bank: Size, gateways: [Incident]) -> List<Incide
   claim every incident in result { is_justified(incident, state) }
 
   verdicts = List.filled_by(state.size, at => bank_verdict(state, bank, gateways, at))
+  proof recoveries_are_seen(:bank(bank), state, verdicts)
   routes = state.banks[bank].a.spells + state.banks[bank].b.spells
   spell.find_all(verdicts)
     .map(found => Incident { cause: :bank(bank), spell: found, reach: widened(found, routes) })
@@ -111,6 +113,9 @@ fn bank_incidents(state: Board, bank: Size, gateways: [Incident]) -> List<Incide
 
 // Failures through a gateway that's down say nothing about the bank. One working route clears it.
 fn bank_verdict(state: Board, bank: Size, gateways: [Incident], at: Size) -> Verdict {
+  claim if result == :failing { is_seen_failing(:bank(bank), state, at) }
+  claim if result == :working { is_seen_working(:bank(bank), state, at) }
+
   a = connection_verdict(state, :a, bank, gateways, at)
   b = connection_verdict(state, :b, bank, gateways, at)
   if a == :failing and b == :failing { return :failing }
@@ -128,6 +133,7 @@ fn connection_incidents(
   claim is_on_timeline(wide + result, state, gateway, bank)
 
   verdicts = List.filled_by(state.size, at => connection_verdict(state, gateway, bank, wide, at))
+  proof recoveries_are_seen(:connection(gateway, bank), state, verdicts)
   spell.find_all(verdicts)
     .map(found => Incident { cause: :connection(gateway, bank), spell: found, reach: found })
 }
@@ -166,15 +172,16 @@ fn widened(found: Spell, routes: [Spell]) -> Spell {
   Spell { ..found, start, recovered: latest }
 }
 
-// A bank is blamed only if both of its connections were failing in one minute of the incident. An
-// incident ends only in a minute when a connection that it covers was working.
+// An incident begins in a minute when its cause was seen failing. It ends only in a minute when its
+// cause was seen working, as it was in five of the ten minutes from then.
 pub spec fn is_justified(incident: Incident, state: Board) -> Bool {
   incident.spell.last_failing < state.size
     and is_near(incident.reach, incident.spell)
     and incident.spell.has(incident.spell.last_failing)
+    and is_seen_failing(incident.cause, state, incident.spell.start)
     and is_seen_failing(incident.cause, state, incident.spell.last_failing)
     and if incident.spell.recovered is some(end) {
-      is_seen_working(incident.cause, state, end)
+      is_seen_to_recover(incident.cause, state, end)
     } else {
       true
     }
@@ -198,9 +205,17 @@ spec fn is_seen_failing(cause: Cause, state: Board, at: Int) -> Bool {
   }
 }
 
+spec fn is_seen_to_recover(cause: Cause, state: Board, end: Int) -> Bool {
+  is_seen_working(cause, state, end)
+    and range_list(end, min(end + 10, state.size)).count(at => is_seen_working(cause, state, at))
+      >= 5
+}
+
+// A gateway needs at least as many connections that work as are still down, even in silence.
 spec fn is_seen_working(cause: Cause, state: Board, at: Int) -> Bool {
   match cause {
-    :gateway(gateway) => state.banks.any(bank => is_working(bank.through(gateway), at))
+    :gateway(gateway) => state.banks.count(bank => is_working(bank.through(gateway), at))
+      >= max(1, state.banks.count(bank => is_down(bank.through(gateway), at)))
     :bank(bank) => bank < state.banks.size
       and (is_working(state.banks[bank].a, at) or is_working(state.banks[bank].b, at))
     :connection(gateway, bank) =>
@@ -213,13 +228,46 @@ spec fn is_failing(route: Connection, at: Int) -> Bool {
 }
 
 spec fn is_working(route: Connection, at: Int) -> Bool {
-  route.readings.get(at) is some(:working(_))
+  route.readings.get(at) is some(:working(_)) and not is_down(route, at)
 }
+
+pub spec fn is_down(route: Connection, at: Int) -> Bool { route.spells.any(down => down.has(at)) }
 
 spec fn is_on_timeline(incidents: [Incident], state: Board, gateway: Gateway, bank: Int) -> Bool {
   every at in 0..state.size {
     if is_failing(state.banks[bank].through(gateway), at) {
       incidents.any(incident => incident.cause.covers(gateway, bank) and incident.reach.has(at))
     }
+  }
+}
+
+// A recovery in a cause's verdicts is one that can be seen on the board.
+proof fn recoveries_are_seen(cause: Cause, state: Board, verdicts: [Verdict]) {
+  require verdicts.size == state.size
+  require every at, verdict in verdicts { verdict != :working or is_seen_working(cause, state, at) }
+
+  claim every end in 0..state.size {
+    if spell.is_recovery(verdicts, end) { is_seen_to_recover(cause, state, end) }
+  } by {
+    working_minutes_are_seen(cause, state, verdicts, end, min(end + 10, state.size))
+  }
+}
+
+proof fn working_minutes_are_seen(
+  cause: Cause,
+  state: Board,
+  verdicts: [Verdict],
+  from: Int,
+  to: Int,
+) {
+  require 0 <= from <= to <= verdicts.size
+  require every at, verdict in verdicts { verdict != :working or is_seen_working(cause, state, at) }
+  decreases to - from
+
+  claim verdicts[from..to].count(verdict => verdict == :working)
+    <= range_list(from, to).count(at => is_seen_working(cause, state, at))
+
+  if from < to {
+    working_minutes_are_seen(cause, state, verdicts, from, to - 1)
   }
 }

@@ -48,6 +48,13 @@ test "silence, a trickle and pending results end no incident" {
     == "gateway a 1.."
 }
 
+test "a gateway recovers only once as many of its connections work as are still down" {
+  back = "XX====== ========"
+  silent = "XX______ ========"
+  expect incidents_in([back, back, silent, silent]) == "gateway a 0..2"
+  expect incidents_in([back, back, silent, silent, silent]) == "gateway a 0.."
+}
+
 test "connections that fail and recover a few minutes apart are one incident" {
   expect incidents_in(["=XXXXX========== ====XXXXX======="]) == "bank 0 4..6"
   fine = "============="
