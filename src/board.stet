@@ -58,6 +58,11 @@ pub fn Connection.is_down(self, at: Size) -> Bool {
   @spells.any(each => each.has(at))
 }
 
+// Each of its failing minutes has been followed by a recovery.
+pub spec fn Connection.is_clear(self) -> Bool {
+  not spell.is_unrecovered(verdicts_of(@readings), @minutes.size - 1)
+}
+
 pub fn Connection.is_working(self, at: Size) -> Bool {
   @readings[at] is :working(_) and not @is_down(at)
 }

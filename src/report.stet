@@ -10,28 +10,41 @@ import ./timeline { Incident }
 
 // `span` is the period that was asked for, and `watched` is that together with its history.
 pub type Report {
-  span: Period,
-  watched: Period,
-  feeds: read Feeds,
+  pub readonly span: Period,
+  pub readonly watched: Period,
+  pub readonly feeds: read Feeds,
   state: Board,
   incidents: List<Incident>,
 }
+  claim @watched.start <= @span.start < @span.end and @span.end == @watched.end
+  claim @state.is_true_to(@feeds, @watched)
+  claim every incident in @incidents { timeline.is_justified(incident, @state) }
+  claim timeline.leaves_nothing_out(@incidents, @state, @span.start - @watched.start)
 
 // The history is judged too. Otherwise an outage that had ended in silence would pass for over as
 // soon as its last failure slid out of the period.
 pub fn Report.new(feeds: Feeds, history: Period, span: Period) -> Report {
   require span.size() > 0 and history.end == span.start
+  claim identical(result.feeds, feeds)
+  claim result.span == span and result.watched.start == history.start
 
   watched = Period { start: history.start, end: span.end }
   state = Board.of(feeds, watched, history.size())
-  incidents =
-    timeline.find_incidents(state).filter(incident => incident.lingers_at(state, history.size()))
+  incidents = timeline.incidents_from(state, history.size())
   Report { span, watched, feeds, state, incidents }
 }
 
 pub fn Report.has_open_trouble(self) -> Bool {
+  claim result != @is_all_over()
+
   @incidents.any(incident => incident.spell.recovered is none)
     or @count_now((route, at) => route.is_down(at)) > 0
+}
+
+// Every incident has ended, and every connection that failed has since recovered.
+pub spec fn Report.is_all_over(self) -> Bool {
+  (every incident in @incidents { incident.spell.recovered is not none })
+    and every bank in @state.banks { bank.a.is_clear() and bank.b.is_clear() }
 }
 
 // Counts the connections that pass a test in the period's last minute.

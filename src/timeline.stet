@@ -28,6 +28,13 @@ pub data Incident { cause: Cause, spell: Spell, reach: Spell }
 // by this minute.
 pub fn Incident.lingers_at(self, state: Board, at: Size) -> Bool {
   claim if any later in at..state.size { @reach.has(later) } { result }
+  claim every gateway: Gateway {
+    every bank in 0..state.banks.size {
+      every later in at..state.size {
+        if @accounts_for(state, gateway, bank, later) { result }
+      }
+    }
+  }
 
   end = @reach.recovered else return true
   end > at or any bank in 0..state.banks.size {
@@ -38,17 +45,61 @@ pub fn Incident.lingers_at(self, state: Board, at: Size) -> Bool {
 // Returns the spell of a connection that this incident covered, and that was still down at the end
 // of its reach. One that only failed within the reach has no incident of its own to show it.
 pub fn Incident.left_down(self, state: Board, gateway: Gateway, bank: Size) -> Spell? {
+  require bank < state.banks.size
+  claim every down: Spell {
+    (result == down)
+      == (@cause.covers(gateway, bank)
+        and state.banks[bank].through(gateway).spells.has(down)
+        and @reach.recovered is some(end)
+        and down.start < end
+        and down.has(end))
+  }
+
   end = try @reach.recovered
   if not @cause.covers(gateway, bank) { return none }
   state.banks[bank].through(gateway).spells.first_where(down => down.start < end and down.has(end))
+}
+
+// This minute of a connection is in the incident's reach, or in a spell that the incident left
+// down.
+pub spec fn Incident.accounts_for(
+  self,
+  state: Board,
+  gateway: Gateway,
+  bank: Int,
+  at: Int,
+) -> Bool {
+  0 <= bank < state.banks.size
+    and @cause.covers(gateway, bank)
+    and (@reach.has(at)
+      or state.banks[bank].through(gateway).spells
+        .any(down => @reach.has(down.start) and down.has(at)))
 }
 
 fn is_explained(incidents: [Incident], gateway: Gateway, bank: Int, at: Int) -> Bool {
   incidents.any(incident => incident.cause.covers(gateway, bank) and incident.reach.has(at))
 }
 
+// Returns the incidents that still mattered in the minute `first`, or began later.
+pub fn incidents_from(state: Board, first: Size) -> List<Incident> {
+  claim every incident in result { is_justified(incident, state) }
+  claim leaves_nothing_out(result, state, first)
+
+  all = find_incidents(state)
+  kept = all.filter(incident => incident.lingers_at(state, first))
+  prove every gateway: Gateway {
+    every bank in 0..state.banks.size {
+      every at in first..state.size { is_shown(kept, state, gateway, bank, at) }
+    }
+  } by {
+    lingering_is_enough(all, kept, state, gateway, bank, at)
+  }
+
+  kept
+}
+
 // Returns the incidents in the order that they began.
-pub fn find_incidents(state: Board) -> List<Incident> {
+fn find_incidents(state: Board) -> List<Incident> {
   claim every incident in result { is_justified(incident, state) }
   claim every bank in 0..state.banks.size {
     is_on_timeline(result, state, :a, bank) and is_on_timeline(result, state, :b, bank)
@@ -238,6 +289,53 @@ spec fn is_on_timeline(incidents: [Incident], state: Board, gateway: Gateway, ba
     if is_failing(state.banks[bank].through(gateway), at) {
       incidents.any(incident => incident.cause.covers(gateway, bank) and incident.reach.has(at))
     }
+  }
+}
+
+// From the minute `first` on, each minute in which a connection is failing is in the reach of an
+// incident that covers it, and each in which it's down is accounted for.
+pub spec fn leaves_nothing_out(incidents: [Incident], state: Board, first: Size) -> Bool {
+  every gateway: Gateway {
+    every bank in 0..state.banks.size {
+      every at in first..state.size { is_shown(incidents, state, gateway, bank, at) }
+    }
+  }
+}
+
+spec fn is_shown(
+  incidents: [Incident],
+  state: Board,
+  gateway: Gateway,
+  bank: Int,
+  at: Int,
+) -> Bool {
+  route = state.banks[bank].through(gateway)
+  is_in_reach = incidents.any(each => each.cause.covers(gateway, bank) and each.reach.has(at))
+  is_accounted_for = incidents.any(each => each.accounts_for(state, gateway, bank, at))
+  (is_in_reach or not is_failing(route, at)) and (is_accounted_for or not is_down(route, at))
+}
+
+// A connection that's down began by failing, and the incident that explains that is kept.
+proof fn lingering_is_enough(
+  all: [Incident],
+  kept: [Incident],
+  state: Board,
+  gateway: Gateway,
+  bank: Int,
+  at: Int,
+) {
+  require 0 <= bank < state.banks.size and 0 <= at < state.size
+  require is_on_timeline(all, state, gateway, bank)
+  require every each in all {
+    if each.accounts_for(state, gateway, bank, at) { kept.has(each) }
+  }
+
+  claim is_shown(kept, state, gateway, bank, at)
+
+  route = state.banks[bank].through(gateway)
+  if route.spells.first_where(each => each.has(at)) is some(down) {
+    prove is_failing(route, down.start)
+    prove all.any(each => each.accounts_for(state, gateway, bank, at))
   }
 }
 
