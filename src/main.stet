@@ -6,7 +6,7 @@ import client
 import io
 import tasks
 import time
-import ./feed { Feeds }
+import ./feed { Feed, Feeds }
 import ./fetch
 import ./period { Minute, Period }
 import ./report { Report }
@@ -42,6 +42,15 @@ table exit_for(is_complete: Bool, has_open_trouble: Bool) -> Exit {
 // Returns the history, and then the period to report on. The minute that's still running is left
 // out.
 fn Options.periods(self, now: Moment) -> (Period, Period) {
+  claim if succeeds {
+    result.0.size() == 24 * 60 and result.0.end == result.1.start
+  }
+
+  claim if succeeds { result.1.size() * 60 == @last.seconds() }
+  claim if succeeds {
+    0 <= (@until?.moment() else now).seconds() - result.1.end * 60 < 60
+  }
+
   until = @until?.moment() else now
   if until > now { fail cli.invalid("outage", "--until is in the future") }
   too_early = cli.invalid("outage", "the period begins too early")
@@ -52,6 +61,27 @@ fn Options.periods(self, now: Moment) -> (Period, Period) {
 }
 
 fn main() -> u8 {
+  // The report is made from each gateway's own answers, for the period and its history.
+  claim before Report.new(given, before, during) {
+    any fetch.configured_sources returned sources {
+      was_read(sources.0, [during, before], given.a)
+        and was_read(sources.1, [during, before], given.b)
+    }
+  }
+
+  // It only exits with 0 if both gateways were read in full and all trouble is over, or for --help.
+  claim Report.new returned _ or cli.read failed _ or result == 2
+  claim every Report.new(given, _, _) returned made {
+    result
+      == if given.a.problem is not none or given.b.problem is not none {
+        3
+      } else if made.is_all_over() {
+        0
+      } else {
+        1
+      }
+  }
+
   options = cli.read<Options>("outage") catch e { return cli.report(e) }
   (history, span) = options.periods(Clock.now()) catch e { return cli.report(e) }
   (source_a, source_b) = fetch.configured_sources() catch e {
@@ -71,4 +101,10 @@ fn main() -> u8 {
   findings = Report(feeds, history, span)
   for line in findings.text().lines() { Console.print(line) }
   exit_for(feeds.is_complete(), findings.has_open_trouble()).code
+}
+
+spec fn was_read(source: fetch.Source, spans: [Period], fetched: Feed) -> Bool {
+  any fetch.Source.read(asked, asked_for, _) returned answer {
+    identical(asked, source) and asked_for == spans and identical(answer, fetched)
+  }
 }
