@@ -100,8 +100,8 @@ pub fn Board.of(feeds: Feeds, watched: Period, history_size: Size) -> Board {
   require history_size <= watched.size()
   claim result.is_true_to(feeds, watched)
   claim every bank in result.banks {
-    bank.a.usual == Usual.of(bank.a.minutes[..history_size])
-      and bank.b.usual == Usual.of(bank.b.minutes[..history_size])
+    bank.a.usual.is_true_to(bank.a.minutes[..history_size])
+      and bank.b.usual.is_true_to(bank.b.minutes[..history_size])
   }
 
   codes = in_order(feeds.a.ledger.banks(watched).union(feeds.b.ledger.banks(watched)))

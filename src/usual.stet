@@ -19,7 +19,9 @@ pub data Usual { level: Level, basis: Basis }
 // Takes the median of the hours, so that an outage in the history doesn't raise the level.
 // `history` has a tally for each minute.
 pub fn Usual.of(history: [Tally]) -> Usual {
-  levels = history.chunks(60).filter_map(hour => level_of(tally.total(hour))).sorted()
+  claim result.is_true_to(history)
+
+  levels = hourly_levels(history).sorted()
   if levels.size < min_hours { return Usual { level: assumed_level, basis: :assumed } }
 
   median = levels[(levels.size - 1) / 2]
@@ -27,8 +29,30 @@ pub fn Usual.of(history: [Tally]) -> Usual {
   Usual { level, basis: :measured }
 }
 
+fn hourly_levels(history: [Tally]) -> List<Int> {
+  claim result == levels_in(history.chunks(60).remaining())
+  claim every level in result { level >= 0 }
+
+  history.chunks(60).filter_map(hour => level_of(tally.total(hour)))
+}
+
 fn level_of(hour: Tally) -> Int? {
   results = hour.succeeded + hour.faults
   if results < min_hour_results { return none }
   hour.faults * 10_000 / results
+}
+
+// The level is the hours' lower median, up to 25%. With fewer than three hours to go on, it's 5%.
+pub spec fn Usual.is_true_to(self, history: [Tally]) -> Bool {
+  levels = levels_in(history.chunks(60).remaining()).sorted()
+  @level == if levels.size < 3 { 500 } else { min(levels[(levels.size - 1) / 2], 2_500) }
+}
+
+// The share of faults in each hour that has at least 20 successes and faults.
+spec fn levels_in(hours: [[Tally]]) -> [Int] {
+  hours.flat_map(hour => {
+    faults = hour.sum(minute => minute.faults)
+    results = faults + hour.sum(minute => minute.succeeded)
+    if results < 20 { [] } else { [faults * 10_000 / results] }
+  })
 }
