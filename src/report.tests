@@ -71,3 +71,107 @@ test "whatever the traffic, the gateways' own rows bear the report out" (seed: I
     }
   }
 }
+
+// One outage hits each connection a few minutes apart, and some of them stay silent after it.
+fn ragged_feed(name: Str, edit rng: random.Rng) -> Feed {
+  var source = Feed { name }
+  outage_start = rng.below(40)
+  for bank in codes {
+    start = outage_start + rng.below(6)
+    end = start + 1 + rng.below(5)
+    afterward = if rng.chance(0.3) { Traffic.silent } else { Traffic.busy }
+    for minute in 0..span.end {
+      traffic = if minute < start {
+        Traffic.busy
+      } else if minute < end {
+        Traffic.busy_faults
+      } else {
+        afterward
+      }
+
+      source.ledger.record(Slot { bank, minute }, Entry { revision: 1, tally: traffic.counted })
+    }
+  }
+
+  source
+}
+
+fn mixed_feeds(edit rng: random.Rng) -> Feeds {
+  Feeds { a: ragged_feed("Alpha", edit rng), b: random_feed("Beta", edit rng) }
+}
+
+fn report_from(feeds: Feeds, start: period.Minute) -> Report {
+  Report(feeds, Period { start: 0, end: start }, Period { start, end: span.end })
+}
+
+// Returns the positions of the banks that the text names.
+fn banks_in(text: Str) -> List<Int> {
+  text.words().filter_map(word => codes.find(word.trim_chars(ascii_set(",."))))
+}
+
+test "the printed timeline names each bank that failed in the period, or is silent since" (
+  seed: Int,
+) {
+  var rng = random.new(seed)
+  feeds = mixed_feeds(edit rng)
+  start = rng.below(span.end)
+  text = report_from(feeds, start).text()
+  for source in [feeds.a, feeds.b] {
+    stories = text.split_text("\n\n").filter(story => story.contains("Through {source.name}:"))
+    named = stories.flat_map(story => banks_in(story))
+    for bank, code in codes {
+      minutes = source.ledger.minutes(code, Period { start: 0, end: span.end })
+      failed = minutes.find_last_where(minute => minute.faults >= 20) else continue
+      if failed >= start or minutes[failed + 1..].all(minute => minute.succeeded == 0) {
+        expect named.has(bank)
+      }
+    }
+  }
+}
+
+test "a route that's printed as working has fresh successes, and no fresh outage" (seed: Int) {
+  var rng = random.new(seed)
+  feeds = mixed_feeds(edit rng)
+  text = report_from(feeds, span.start).text()
+  for source in [feeds.a, feeds.b] {
+    for line in text.lines().filter(line => line.contains("Route: {source.name} works")) {
+      for bank in banks_in(line) {
+        expect raw(source, bank, span.end - 5, span.end, row => row.succeeded) > 0
+        expect raw(source, bank, span.end - 5, span.end, row => row.faults) < 95
+      }
+    }
+  }
+}
+
+test "customers' mistakes change no incident" (seed: Int) {
+  var rng = random.new(seed)
+  feeds = mixed_feeds(edit rng)
+  careless = Feeds { a: with_mistakes(feeds.a, edit rng), b: with_mistakes(feeds.b, edit rng) }
+  expect report_from(careless, span.start).incidents == report_from(feeds, span.start).incidents
+}
+
+fn with_mistakes(source: Feed, edit rng: random.Rng) -> Feed {
+  var changed = Feed { name: source.name }
+  for slot, entry in source.ledger.entries {
+    counted = Tally { ..entry.tally, mistakes: rng.below(200) }
+    changed.ledger.record(slot, Entry { ..entry, tally: counted })
+  }
+
+  changed
+}
+
+test "it doesn't matter which gateway is A" (seed: Int) {
+  var rng = random.new(seed)
+  feeds = mixed_feeds(edit rng)
+  swapped = Feeds { a: feeds.b, b: feeds.a }
+  text = report_from(feeds, span.start).text()
+  swapped_text = report_from(swapped, span.start).text()
+  expect unnumbered_lines(swapped_text) == unnumbered_lines(text)
+}
+
+// Incidents that begin in the same minute may be numbered either way round.
+fn unnumbered_lines(text: Str) -> List<Text> {
+  text.lines()
+    .map(line => Text(line.cut_text(" (incident").0.trim_chars(ascii_set("0123456789"))))
+    .sorted()
+}
