@@ -7,8 +7,10 @@ table letter(reading: Reading) -> Str {
   :unclear    => "?"
 }
 
-fn letters(traffic: Str) -> Text {
-  read_minutes(sketch.minutes(traffic), 200).map(reading => letter(reading)).join("")
+fn letters(traffic: Str) -> Text { letters_of(sketch.minutes(traffic)) }
+
+fn letters_of(minutes: [Tally]) -> Text {
+  read_minutes(minutes, 200).map(reading => letter(reading)).join("")
 }
 
 test "a busy connection is read a minute at a time" {
@@ -24,6 +26,20 @@ test "thin minutes are pooled, and an outage is dated from its first faults" {
 test "a trickle is never judged" {
   expect letters(".".repeat(40)) == "?".repeat(40)
   expect letters(",".repeat(40)) == "s".repeat(40)
+}
+
+test "two attempts a minute are just enough" {
+  expect letters_of(List.filled(10, Tally { faults: 2 })) == "F".repeat(10)
+  expect letters_of(List.filled(10, Tally { succeeded: 2 })) == "W".repeat(10)
+}
+
+test "a thin minute is suspect once half of its attempts are faults" {
+  expect letters_of([Tally { succeeded: 3, faults: 3 }, Tally { succeeded: 4, faults: 3 }]) == "s?"
+}
+
+test "a minute that disagrees with its pool takes no verdict" {
+  expect letters_of([Tally { succeeded: 3, faults: 1 }, Tally { succeeded: 19 }]) == "?W"
+  expect letters_of([Tally { succeeded: 15, faults: 1 }, Tally { faults: 19 }]) == "?F"
 }
 
 test "successes aren't borrowed from before an outage, or from a later busy minute" {

@@ -73,6 +73,20 @@ test "a connection that fails long before or after a wider outage has its own in
   expect incidents_in(["XXXXXXXXXXXXXX XXX==========="]) == "bank 0 0..3, a to 0 3.."
 }
 
+test "a wider outage explains five minutes on either side, and no more" {
+  fine = "=========="
+  expect incidents_in(["XXXXXX{fine} =====X{fine}"]) == "bank 0 5..6"
+  expect incidents_in(["XXXXXX{fine} X====={fine}"]) == "bank 0 0..1"
+  expect incidents_in(["XXXXXXX{fine} ======X{fine}"]) == "a to 0 0..7, bank 0 6..7"
+  expect incidents_in(["XXXXXXX{fine} X======{fine}"]) == "bank 0 0..1, a to 0 1..7"
+}
+
+test "a connection that's only silent after an outage doesn't stretch it over new failures" {
+  rows = ["XX========", "XX========", "XX========", "XX___=====", "===X======"]
+  expect incidents_in(rows.map(row => "{row} ==========").map(row => row[..]))
+    == "gateway a 0..2, a to 4 3..4"
+}
+
 test "failures through a gateway that's down aren't held against a bank" {
   rest = "XXXX======== ============"
   expect incidents_in(["XXXX======== =XX=========", rest, rest, rest])
