@@ -287,7 +287,8 @@ test "the usual level comes from the day before" {
 test "pending results only become an incident when they're revised to faults" {
   with_gateways(() => {
     Peers.draw("058", "====P", "====P")
-    expect run_command("").exit_code == 0
+    run = run_command("")
+    expect run.exit_code == 0 and run.stdout.contains("2 working, 0 not recovered, 0 unclear")
 
     for gateway in ["alpha", "beta"] {
       Peers.add(gateway, "058", 1, `{"00":5,"97":95}`, revision: 2)
@@ -398,7 +399,72 @@ test "when both gateways are down, neither is offered as a route" {
   })
 }
 
+test "a past outage's other route isn't said to have worked if it was silent or in trouble" {
+  (beta, verdict) = each(
+    ("_______________", "Can't tell: there are too few results through Beta for GTBank (058)."),
+    ("====X==========", "No route: Beta also had trouble with GTBank (058)."),
+  )
+  with_gateways(() => {
+    Peers.draw("058", "XXX____========", beta)
+    run = run_command("")
+    expect run.exit_code == 0 and not run.stdout.contains("Route:")
+    expect run.stdout.contains("the attempts through Beta don't settle that.\n   {verdict}")
+  })
+}
+
+test "a connection is listed as lagging only if it's over five minutes behind its gateway" {
+  with_gateways(() => {
+    fine = "=".repeat(14)
+    for bank in ["011", "033", "044"] { Peers.draw(bank, "XX============", fine) }
+    Peers.draw("057", "XXXXXXX=======", fine)
+    Peers.draw("058", "XX______======", fine)
+    Peers.draw("070", "====X=========", fine)
+    run = run_command("")
+    expect run.stdout.contains("6 of 6 banks failed through it")
+    expect run.stdout.contains("Alpha to GTBank (058) wasn't seen to recover until 09:54.")
+    expect run.stdout.count("seen to recover") == 1
+  })
+}
+
+test "a bank is still failing if either route failed in the last five minutes" {
+  (alpha, words) = each(
+    ("XXXXXX____", "Still failing as of 09:55."),
+    ("XXXXX_____", "Last seen failing at 09:54."),
+  )
+  with_gateways(() => {
+    Peers.draw("058", alpha, "X_________")
+    run = run_command("")
+    expect run.stdout.contains("OPEN: bank GTBank (058)") and run.stdout.contains(words)
+  })
+}
+
+test "a connection that has been down all day is still an incident" {
+  with_gateways(() => {
+    for hours in 0..27 { Peers.add("alpha", "058", hours * 60 + 1, `{"91":50}`) }
+    run = run_command("")
+    expect run.exit_code == 1 and run.stdout.contains("(100.0%). Usually over 25.0%.")
+  })
+}
+
 // ## Blind spots
+
+test "a gateway isn't called quiet if it has only mistakes, or couldn't be read" {
+  with_gateways(() => {
+    Peers.add("alpha", "058", 1, `{"51":1}`)
+    set_peer("beta", :down)
+    run = run_command("")
+    expect run.stdout.contains("INCOMPLETE: couldn't read all of Beta's counts")
+    expect not run.stdout.contains("Warning")
+  })
+}
+
+test "it takes 20 stuck results to get a warning" {
+  pending = each(19, 20)
+  with_gateways(() => {
+    Peers.add("beta", "058", 6, "\{\"09\":{pending}\}")
+    expect run_command("").stdout.contains("stuck pending") == (pending == 20)
+  })
+}
 
 test "a gateway that has gone quiet is pointed out" {
   with_gateways(() => {
@@ -430,6 +496,22 @@ test "--last and --until choose the minutes" {
     add_revised_minutes()
     expect totals(run_command("--last 2m"), "Alpha") == "10 7 2 0 1"
     expect totals(run_command("--until 2027-03-01T09:58:59+01:00"), "Alpha") == "10 9 0 1 0"
+  })
+}
+
+test "the gateways' names and the time limit have defaults" {
+  variables: [Str] = [
+    "GATEWAY_A_URL={peer_address("alpha")}",
+    "GATEWAY_A_TOKEN=alpha-token",
+    "GATEWAY_B_URL={peer_address("beta")}",
+    "GATEWAY_B_TOKEN=beta-token",
+  ]
+  scenarios.run(main, autostart: false, settings: variables, () => {
+    for minutes_ago in 1..40 { Peers.add("beta", "058", minutes_ago, `{"00":1}`) }
+    set_peer("beta", :slow(4s))
+    run = run_command("")
+    expect run.stdout.contains("couldn't read all of Gateway B's counts: it took over 60s\n")
+    expect run.stdout.contains("Warning: Gateway A has reported no attempts")
   })
 }
 
