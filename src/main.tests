@@ -416,11 +416,12 @@ test "a connection is listed as lagging only if it's over five minutes behind it
   with_gateways(() => {
     fine = "=".repeat(14)
     for bank in ["011", "033", "044"] { Peers.draw(bank, "XX============", fine) }
-    Peers.draw("057", "XXXXXXX=======", fine)
+    Peers.draw("050", "XX_____=======", fine)
+    Peers.draw("057", each("XXXXXX========", "XXXXXXX======="), fine)
     Peers.draw("058", "XX______======", fine)
     Peers.draw("070", "====X=========", fine)
     run = run_command("")
-    expect run.stdout.contains("6 of 6 banks failed through it")
+    expect run.stdout.contains("7 of 7 banks failed through it")
     expect run.stdout.contains("Alpha to GTBank (058) wasn't seen to recover until 09:54.")
     expect run.stdout.count("seen to recover") == 1
   })
