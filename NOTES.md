@@ -8,6 +8,8 @@
   haven't been tried on real traffic. With them, a connection that has under two attempts a minute is
   never judged.
 - **Should results that stay pending become an incident?** For now they only get a warning.
+- **Should a gateway that answers with no rows count as unread?** For now it gets a warning, and the
+  command can still exit with 0, so a script that only reads the exit code would miss it.
 
 ## Rules that must always hold
 
@@ -37,7 +39,8 @@
 - A bank has recovered when either route works. A gateway has when at least as many of its
   connections work as are still down. Connections that lag behind are listed under the incident.
 - A gateway's or a bank's incident also explains its connections' failures for up to five minutes on
-  either side. A connection that fails for longer gets its own incident.
+  either side. It names those connections, and stays on the timeline while any of them is still
+  down. A connection that fails for longer gets its own incident.
 - A past incident's other route "worked" if it was never down, and was working for half of the time.
 - There's a warning if a gateway has no attempts in the last five minutes, or if a connection has 20
   or more results pending in older minutes that are mostly pending. Warnings don't change the exit code.

@@ -62,22 +62,50 @@ src/tally.stet sorts the response codes into successes, customer mistakes, fault
 
 ## What's proved
 
-- A bank is blamed only if, in one minute of the incident, each of its two connections had a fault
-  and was failing on enough attempts. A gateway is blamed only if two or more of its connections were.
-- An incident ends only in a minute when a connection that it covers had a success, and was working
-  on enough attempts. So silence or thin traffic can't end one.
-- Each attempt in a row is counted under exactly one outcome. The highest revision replaces its
-  minute and touches no other, and the totals count each kept row once.
-- Customer mistakes change no verdict. Nor is a verdict of failing or working overturned by pending
-  attempts going on to succeed or to be faults.
-- Every minute that's read as failing is in, or within five minutes of, an incident that covers its
-  connection. That real trouble is read as failing in the first place is only tested.
-- A route is judged to work only if payments succeeded on it: in the last five minutes for an open
-  incident, or during one that's over.
+The proofs run from the pages that the HTTP client returns to the report's list of incidents, its
+totals and the exit code. They stop short of the printed text. They're about runs that finish, and
+don't rule out a panic, such as from counts that are large enough to overflow.
+
+- **Counting.** Each minute that's counted has the attempts of one fetched row, with the highest
+  revision that was fetched for that bank and minute, and no fetched minute is lost. The totals count
+  each of those attempts in the period once, under the outcome that the table gives its code.
+- **Connections.** Every bank that has a row in the period or the 24 hours before is judged, once.
+  Its two connections hold its own minutes, one from each gateway, and each one's usual level is the
+  median of its own history, with the ceiling and the fallback in NOTES.md.
+- **Blame.** A bank is blamed only if, in the incident's first minute, each of its two connections had
+  a fault and was failing on enough attempts. A gateway is blamed only if two or more of its
+  connections were.
+- **Recovery.** A connection is down from a failing minute until its first recovery, and at no other
+  time. An incident ends only in a minute when its cause was working, as it was in five of the ten
+  minutes from then. For a bank, that takes one working connection. For a gateway, it takes at least
+  one, and as many as are still down. A working minute has a success, and enough attempts with no
+  failing minute among them. So silence or thin traffic can't end anything.
+- **Mistakes and pending results.** Customer mistakes change no verdict on a set of attempts. Nor is a
+  verdict of failing or working overturned by pending attempts going on to succeed or to be faults.
+  That mistakes change no whole incident is only tested.
+- **Nothing is left out.** A minute that shows trouble by itself is read as failing. Each failing
+  minute in the period is in, or within five minutes of, an incident that covers its connection and
+  that the report keeps. So is the minute when a connection went down, if it's still down at any time
+  in the period. That trouble spread over thin minutes is found is only tested.
+- **Routes.** A route is judged to work only if payments succeeded on it: in the last five minutes for
+  an open incident, or during one that's over. That the report asks about the right route, and prints
+  that answer, is only tested.
+- **The exit code.** A gateway counts as read in full only if every page came, from the first to one
+  with no `next`, for both the period and its history. A run that makes a report exits with 3 unless
+  both were. Otherwise it exits with 0 if every incident has ended and no connection is down, and with
+  1 if not.
+
+## What's checked as it runs
+
+A page's fields and ranges, as it's read, and the options and settings.
 
 ## What's only tested
 
-Fetching, paging and handing rows on to the rules above; gateways that are slow, down or wrong; the
-table of response codes; the usual level; which of several possible causes is chosen; the warnings;
-the exit codes; and the report's wording. The tests use fake gateways, and never a real one. A page's
-fields and ranges are checked as it's read.
+- The requests' URLs and tokens, reading JSON, retries and the time limit.
+- The table of response codes, which the proofs take on trust.
+- That the later of two rows with the same revision stands. That's only proved for adding one row.
+- Which of several possible causes is chosen, that an incident does end once it should, and that old
+  ones are dropped.
+- All that's printed, including whom to call, the banks' names, the warnings and the `INCOMPLETE` line.
+
+The tests use fake gateways, and never a real one.
