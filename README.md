@@ -62,13 +62,14 @@ src/tally.stet sorts the response codes into successes, customer mistakes, fault
 
 ## What's proved
 
-The proofs run from the pages that the HTTP client returns to the report's list of incidents, its
-totals and the exit code. They stop short of the printed text. They're about runs that finish, and
+The proofs run from the pages that the HTTP client returns to the report's list of incidents and
+the exit code. They stop short of the printed text. They're about runs that finish, and
 don't rule out a panic, such as from counts that are large enough to overflow.
 
 - **Counting.** Each minute that's counted has the attempts of one fetched row, with the highest
-  revision that was fetched for that bank and minute, and no fetched minute is lost. The totals count
-  each of those attempts in the period once, under the outcome that the table gives its code.
+  revision that was fetched for that bank and minute, and no fetched minute is lost. A period's total
+  counts each of its attempts once, under the outcome that the table gives its code. That the report
+  prints the right period's total is only tested.
 - **Connections.** Every bank that has a row in the period or the 24 hours before is judged, once.
   Its two connections hold its own minutes, one from each gateway, and each one's usual level is the
   median of its own history, with the ceiling and the fallback in NOTES.md.

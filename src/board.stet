@@ -99,20 +99,33 @@ pub data Board { size: Size, banks: List<Bank> }
 pub fn Board.of(feeds: Feeds, watched: Period, history_size: Size) -> Board {
   require history_size <= watched.size()
   claim result.is_true_to(feeds, watched)
-  claim every bank in result.banks {
-    bank.a.usual.is_true_to(bank.a.minutes[..history_size])
-      and bank.b.usual.is_true_to(bank.b.minutes[..history_size])
-  }
+  claim result.has_levels_from(history_size)
 
   codes = in_order(feeds.a.ledger.banks(watched).union(feeds.b.ledger.banks(watched)))
-  banks = codes.map(code => Bank {
+  var banks = List<Bank>()
+  for at, code in codes {
+    // The banks so far match their codes one for one.
+    invariant banks.size == at and every done in 0..at { banks[done].code == codes[done] }
+
+    banks.push(Bank.of(feeds, code, watched, history_size))
+  }
+
+  Board { size: watched.size(), banks }
+}
+
+fn Bank.of(feeds: Feeds, code: Str, watched: Period, history_size: Size) -> Bank {
+  require history_size <= watched.size()
+  claim result.code == code
+  claim result.a.holds(feeds.a, code, watched) and result.b.holds(feeds.b, code, watched)
+  claim result.a.usual.is_true_to(result.a.minutes[..history_size])
+  claim result.b.usual.is_true_to(result.b.minutes[..history_size])
+
+  Bank {
     code,
     name: bank_name(feeds, code),
     a: connection_of(feeds.a.ledger.minutes(code, watched), history_size),
     b: connection_of(feeds.b.ledger.minutes(code, watched), history_size),
-  })
-
-  Board { size: watched.size(), banks }
+  }
 }
 
 fn in_order(codes: Set<Text>) -> List<Text> {
@@ -145,6 +158,13 @@ pub spec fn Board.is_true_to(self, feeds: Feeds, watched: Period) -> Bool {
     and every bank in @banks {
       bank.a.holds(feeds.a, bank.code, watched) and bank.b.holds(feeds.b, bank.code, watched)
     }
+}
+
+pub spec fn Board.has_levels_from(self, history_size: Int) -> Bool {
+  0 <= history_size <= @size and every bank in @banks {
+    bank.a.usual.is_true_to(bank.a.minutes[..history_size])
+      and bank.b.usual.is_true_to(bank.b.minutes[..history_size])
+  }
 }
 
 spec fn Board.has_banks_of(self, source: Feed, watched: Period) -> Bool {

@@ -18,6 +18,7 @@ pub type Report {
 }
   claim @watched.start <= @span.start < @span.end and @span.end == @watched.end
   claim @state.is_true_to(@feeds, @watched)
+  claim @state.has_levels_from(@span.start - @watched.start)
   claim every incident in @incidents { timeline.is_justified(incident, @state) }
   claim timeline.leaves_nothing_out(@incidents, @state, @span.start - @watched.start)
 

@@ -50,9 +50,12 @@ pub spec fn Usual.is_true_to(self, history: [Tally]) -> Bool {
 
 // The share of faults in each hour that has at least 20 successes and faults.
 spec fn levels_in(hours: [[Tally]]) -> [Int] {
-  hours.flat_map(hour => {
-    faults = hour.sum(minute => minute.faults)
-    results = faults + hour.sum(minute => minute.succeeded)
-    if results < 20 { [] } else { [faults * 10_000 / results] }
-  })
+  claim result.size <= hours.size
+  claim every level in result { 0 <= level <= 10_000 }
+
+  hour = hours.last() else return []
+  earlier = levels_in(hours[..hours.size - 1])
+  faults = hour.sum(minute => minute.faults)
+  results = faults + hour.sum(minute => minute.succeeded)
+  if results < 20 { earlier } else { earlier + [faults * 10_000 / results] }
 }
