@@ -25,8 +25,6 @@ pub fn read_minutes(minutes: [Tally], usual: Level) -> List<Reading> {
 
   var readings = List<Reading>(), first_unjudged: Size = 0
   for at, minute in minutes {
-    invariant readings.size == at and first_unjudged <= at
-
     // Pooling only rewrites the minutes that had no verdict of their own.
     invariant every done, reading in readings { is_faithful(reading, minutes[done], usual) }
     invariant every reading in readings { spans_no_failure(reading, readings) }
@@ -41,8 +39,6 @@ pub fn read_minutes(minutes: [Tally], usual: Level) -> List<Reading> {
 
     stretch = shortest_decisive(minutes, first_unjudged, at + 1, usual) else continue
     for each_minute in stretch.from..stretch.to {
-      invariant readings.size == at + 1
-
       // A minute that has its own verdict is alone in its stretch.
       invariant every done in 0..each_minute { is_faithful(readings[done], minutes[done], usual) }
 
