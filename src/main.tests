@@ -447,6 +447,15 @@ test "a connection that has been down all day is still an incident" {
   })
 }
 
+test "a thin connection's outage is found, wherever it falls among the pools" {
+  fine = "-".repeat(each(5..10))
+  with_gateways(() => {
+    Peers.draw("058", "XXXX{fine}xxxx", "=====")
+    run = run_command("")
+    expect run.exit_code == 1 and run.stdout.contains("Call Alpha, about GTBank (058)")
+  })
+}
+
 // ## Blind spots
 
 test "a gateway isn't called quiet if it has only mistakes, or couldn't be read" {
