@@ -20,6 +20,7 @@ pub type Connection {
   claim @readings.size == @minutes.size
   claim every at, each in @readings { reading.is_backed(each, at, @minutes, @usual.level) }
   claim every at, each in @readings { reading.is_faithful(each, @minutes[at], @usual.level) }
+  claim reading.misses_no_trouble(@readings, @minutes, @usual.level)
   claim every each in @spells {
     if each.recovered is some(end) { end < @readings.size and @readings[end] is :working(_) }
   }

@@ -22,6 +22,7 @@ pub fn read_minutes(minutes: [Tally], usual: Level) -> List<Reading> {
   claim every at, reading in result { is_backed(reading, at, minutes, usual) }
   claim every at, reading in result { is_faithful(reading, minutes[at], usual) }
   claim every reading in result { spans_no_failure(reading, result) }
+  claim misses_no_trouble(result, minutes, usual)
 
   var readings = List<Reading>(), first_unjudged: Size = 0
   for at, minute in minutes {
@@ -116,6 +117,17 @@ spec fn is_true_to(stretch: Stretch, minutes: [Tally]) -> Bool {
 pub spec fn is_faithful(reading: Reading, minute: Tally, usual: Int) -> Bool {
   (not verdict.shows_trouble(minute, usual) or reading is :failing(_))
     and (not verdict.shows_health(minute, usual) or reading is :working(_))
+}
+
+// Any run of up to ten minutes that shows trouble has a failing minute, wherever it begins.
+pub spec fn misses_no_trouble(readings: [Reading], minutes: [Tally], usual: Int) -> Bool {
+  every run: Stretch {
+    if run.to <= readings.size
+        and is_true_to(run, minutes)
+        and verdict.shows_trouble(run.counted, usual) {
+      any at in run.from..run.to { readings[at] is :failing(_) }
+    }
+  }
 }
 
 spec fn spans_no_failure(reading: Reading, readings: [Reading]) -> Bool {
