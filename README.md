@@ -84,10 +84,10 @@ don't rule out a panic, such as from counts that are large enough to overflow.
 - **Mistakes and pending results.** Customer mistakes change no verdict on a set of attempts. Nor is a
   verdict of failing or working overturned by pending attempts going on to succeed or to be faults.
   That mistakes change no whole incident is only tested.
-- **Nothing is left out.** A minute that shows trouble by itself is read as failing. Each failing
-  minute in the period is in, or within five minutes of, an incident that covers its connection and
-  that the report keeps. So is the minute when a connection went down, if it's still down at any time
-  in the period. That trouble spread over thin minutes is found is only tested.
+- **Nothing is left out.** Any run of up to ten minutes that shows trouble has a failing minute. Each
+  failing minute in the period is in, or within five minutes of, an incident that covers its
+  connection and that the report keeps. So is the minute when a connection went down, if it's still
+  down at any time in the period.
 - **Routes.** A route is judged to work only if payments succeeded on it: in the last five minutes for
   an open incident, or during one that's over. That the report asks about the right route, and prints
   that answer, is only tested.

@@ -2,7 +2,7 @@
 // with the minutes before it.
 import ./tally { Tally }
 import ./usual { Level }
-import ./verdict
+import ./verdict { Verdict }
 
 pub const max_stretch = 10
 
@@ -15,8 +15,8 @@ pub type Reading =
   | suspect  // too thin to judge, but at least half of its attempts were faults
   | unclear
 
-// Returns a reading for each minute. No minute is in two stretches, so the successes from before an
-// outage can't be used to show that it's over.
+// Returns a reading for each minute. Trouble is looked for first, so that no pool of good minutes
+// can hide it, and the successes from before an outage can't be used to show that it's over.
 pub fn read_minutes(minutes: [Tally], usual: Level) -> List<Reading> {
   claim result.size == minutes.size
   claim every at, reading in result { is_backed(reading, at, minutes, usual) }
@@ -24,68 +24,120 @@ pub fn read_minutes(minutes: [Tally], usual: Level) -> List<Reading> {
   claim every reading in result { spans_no_failure(reading, result) }
   claim misses_no_trouble(result, minutes, usual)
 
-  var readings = List<Reading>(), first_unjudged: Size = 0
-  for at, minute in minutes {
-    // Pooling only rewrites the minutes that had no verdict of their own.
-    invariant every done, reading in readings { is_faithful(reading, minutes[done], usual) }
-    invariant every reading in readings { spans_no_failure(reading, readings) }
-    invariant every reading in readings {
-      if reading is :working(judged) { judged.to <= first_unjudged }
+  var readings = find_trouble(minutes, usual), earliest: Size = 0
+  spec troubled = readings
+  for last in 0..minutes.size {
+    invariant readings.size == minutes.size and earliest <= last
+    invariant every at, reading in readings {
+      (reading is :failing(_)) == (troubled[at] is :failing(_))
     }
 
-    invariant every waiting in first_unjudged..at { is_faithful(:unclear, minutes[waiting], usual) }
-
-    is_suspect = minute.faults > 0 and minute.faults * 2 >= minute.evidence()
-    readings.push(if is_suspect { :suspect } else { :unclear })
-
-    stretch = shortest_decisive(minutes, first_unjudged, at + 1, usual) else continue
-    for each_minute in stretch.from..stretch.to {
-      // A minute that has its own verdict is alone in its stretch.
-      invariant every done in 0..each_minute { is_faithful(readings[done], minutes[done], usual) }
-
-      readings[each_minute] = reading_in(stretch, minutes[each_minute], usual)
+    invariant every at, reading in readings { is_backed(reading, at, minutes, usual) }
+    invariant every at in 0..last { is_faithful(readings[at], minutes[at], usual) }
+    invariant every reading in readings { spans_no_failure(reading, troubled) }
+    invariant every at in earliest..last {
+      troubled[at] is not :failing(_) and not verdict.shows_health(minutes[at], usual)
     }
 
-    first_unjudged = at + 1
+    if readings[last] is :failing(_) {
+      earliest = last + 1
+    } else if shortest_with(:working, minutes, earliest, last + 1, usual) is some(stretch) {
+      for at in stretch.from..stretch.to {
+        readings[at] = if verdict.looks_fine(minutes[at], usual) {
+          :working(stretch)
+        } else {
+          :unclear
+        }
+      }
+
+      earliest = last + 1
+    }
   }
 
   readings
 }
 
-// Returns the shortest stretch that ends at `to` and has a verdict.
-fn shortest_decisive(minutes: [Tally], earliest: Size, to: Size, usual: Level) -> Stretch? {
-  require to <= minutes.size
-  claim if result is some(stretch) {
-    stretch.from >= earliest and stretch.to == to and is_true_to(stretch, minutes)
+// A minute only takes its stretch's verdict if its own attempts agree. That dates an outage from
+// its first faults, and leaves a silent minute unclear.
+fn find_trouble(minutes: [Tally], usual: Level) -> List<Reading> {
+  claim result.size == minutes.size
+  claim every at, reading in result {
+    reading is not :working(_) and is_backed(reading, at, minutes, usual)
   }
 
-  // A last minute that has a verdict by itself isn't pooled.
-  claim if earliest < to and not is_faithful(:unclear, minutes[to - 1], usual) {
+  claim every at, reading in result {
+    if reading is :failing(_) {
+      not verdict.shows_health(minutes[at], usual)
+    } else {
+      not verdict.shows_trouble(minutes[at], usual)
+    }
+  }
+
+  claim misses_no_trouble(result, minutes, usual)
+
+  var readings = minutes.map(minute => unjudged(minute)), earliest: Size = 0
+  for last in 0..minutes.size {
+    invariant earliest <= last and (earliest == 0 or readings[earliest - 1] is :failing(_))
+    invariant every at in 0..last {
+      readings[at] is :failing(_) or not verdict.shows_trouble(minutes[at], usual)
+    }
+
+    invariant misses_no_trouble(readings[..last], minutes, usual)
+
+    stretch = shortest_with(:failing, minutes, earliest, last + 1, usual) else continue
+    proof trouble_has_a_bad_minute(minutes, stretch.from, stretch.to, usual)
+    for at in stretch.from..stretch.to {
+      if verdict.looks_bad(minutes[at], usual) {
+        readings[at] = :failing(stretch)
+        earliest = at + 1
+      }
+    }
+  }
+
+  readings
+}
+
+fn unjudged(minute: Tally) -> Reading {
+  if minute.faults > 0 and minute.faults * 2 >= minute.evidence() { :suspect } else { :unclear }
+}
+
+// Returns the shortest stretch that ends at `to` and has this verdict.
+fn shortest_with(
+  wanted: Verdict,
+  minutes: [Tally],
+  earliest: Size,
+  to: Size,
+  usual: Level,
+) -> Stretch? {
+  require to <= minutes.size
+  claim if result is some(stretch) {
+    stretch.from >= earliest
+      and stretch.to == to
+      and is_true_to(stretch, minutes)
+      and verdict.judge(stretch.counted, usual) == wanted
+  }
+
+  claim every run: Stretch {
+    if run.from >= earliest
+        and run.to == to
+        and is_true_to(run, minutes)
+        and wanted == :failing
+        and verdict.shows_trouble(run.counted, usual) {
+      result is some(stretch) and stretch.from >= run.from
+    }
+  }
+
+  // A last minute that has the verdict by itself isn't pooled.
+  claim if earliest < to and verdict.judge(minutes[to - 1], usual) == wanted {
     result is some(stretch) and stretch.from == to - 1
   }
 
   for from in reverse max(earliest, to - max_stretch)..to {
     counted = tally.total(minutes[from..to])
-    if verdict.judge(counted, usual) != :unclear { return Stretch { from, to, counted } }
+    if verdict.judge(counted, usual) == wanted { return Stretch { from, to, counted } }
   }
 
   none
-}
-
-// A minute only takes its stretch's verdict if its own attempts agree. That dates an outage from
-// its first faults, and leaves a silent minute unclear.
-fn reading_in(stretch: Stretch, minute: Tally, usual: Level) -> Reading {
-  claim if stretch.counted.succeeded == minute.succeeded
-      and stretch.counted.faults == minute.faults
-      and stretch.counted.pending == minute.pending {
-    is_faithful(result, minute, usual)
-  }
-
-  match verdict.judge(stretch.counted, usual) {
-    :failing if verdict.looks_bad(minute, usual) => :failing(stretch)
-    :working if verdict.looks_fine(minute, usual) => :working(stretch)
-    else => :unclear
-  }
 }
 
 // Failing needs a fault in that very minute, and working a success. Each also needs enough attempts
@@ -133,4 +185,20 @@ pub spec fn misses_no_trouble(readings: [Reading], minutes: [Tally], usual: Int)
 spec fn spans_no_failure(reading: Reading, readings: [Reading]) -> Bool {
   :working(stretch) = reading else return true
   every at in stretch.from..stretch.to { readings.get(at) is not some(:failing(_)) }
+}
+
+// If no minute has too large a share of faults, nor does their total.
+proof fn trouble_has_a_bad_minute(minutes: [Tally], from: Int, to: Int, usual: Level) {
+  require 0 <= from <= to <= minutes.size
+  decreases to - from
+
+  spec faults = minutes[from..to].sum(minute => minute.faults)
+  spec attempts = faults
+    + minutes[from..to].sum(minute => minute.succeeded)
+    + minutes[from..to].sum(minute => minute.pending)
+  claim attempts == 0
+    or faults * 10_000 < (usual + 1_000) * attempts
+    or any at in from..to { verdict.looks_bad(minutes[at], usual) }
+
+  if from < to { trouble_has_a_bad_minute(minutes, from, to - 1, usual) }
 }

@@ -23,6 +23,12 @@ test "thin minutes are pooled, and an outage is dated from its first faults" {
   expect letters("--_--_-") == "WW?WW?W"
 }
 
+test "good minutes don't hide the faults between them" {
+  minutes = [Tally { faults: 19 }, Tally { succeeded: 20 }, Tally { faults: 19 }]
+  expect letters_of(minutes) == "FWF"
+  expect letters("-----xxxx") == "WWWWWFFFs"
+}
+
 test "a trickle is never judged" {
   expect letters(".".repeat(40)) == "?".repeat(40)
   expect letters(",".repeat(40)) == "s".repeat(40)
