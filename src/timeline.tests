@@ -39,6 +39,11 @@ test "a bank isn't blamed for two outages at different times" {
   expect incidents_in(["X=========== ======X====="]) == "a to 0 0..1, b to 0 6..7"
 }
 
+test "a stray fault doesn't pin a later outage through one gateway on the bank" {
+  expect incidents_in(["X============ ,...xxxx====="]) == "a to 0 0..1, b to 0 0..8"
+  expect incidents_in(["X=====_________ ,.._.-xxx======"]) == "a to 0 0..1, b to 0 0..9"
+}
+
 test "silence, a trickle and pending results end no incident" {
   down = "=XX" + each("_", ".", "P").repeat(30)
   fine = "=".repeat(33)
@@ -66,6 +71,13 @@ test "a thin connection's stray fault doesn't move a gateway's outage earlier" {
   fine = "=".repeat(20)
   busy = "========XXXXX======= {fine}"
   expect incidents_in([busy, busy, busy, "-----,--xxxxx------- {fine}"]) == "gateway a 8..13"
+}
+
+test "a stray fault that's pooled with a gateway's outage isn't an incident" {
+  fine = "=".repeat(25)
+  busy = "======XXXX=============== {fine}"
+  thin = each(",__...xxxx---------------", "______xxxx...,______-----")
+  expect incidents_in([busy, busy, busy, "{thin} {fine}"]) == "gateway a 6..10"
 }
 
 test "a connection that fails long before or after a wider outage has its own incident" {
