@@ -249,8 +249,8 @@ spec fn is_seen_failing(cause: Cause, state: Board, at: Int) -> Bool {
   match cause {
     :gateway(gateway) => state.banks.count(bank => is_failing(bank.through(gateway), at)) >= 2
     :bank(bank) => bank < state.banks.size
-      and is_failing(state.banks[bank].a, at)
-      and is_failing(state.banks[bank].b, at)
+      and is_failing_beside(state.banks[bank].a, state.banks[bank].b, at)
+      and is_failing_beside(state.banks[bank].b, state.banks[bank].a, at)
     :connection(gateway, bank) =>
       bank < state.banks.size and is_failing(state.banks[bank].through(gateway), at)
   }
@@ -276,6 +276,18 @@ spec fn is_seen_working(cause: Cause, state: Board, at: Int) -> Bool {
 
 spec fn is_failing(route: Connection, at: Int) -> Bool {
   route.readings.get(at) is some(:failing(_))
+}
+
+// It's failing, and at least nine of the faults that show it came while `other` wasn't working.
+spec fn is_failing_beside(route: Connection, other: Connection, at: Int) -> Bool {
+  some(:failing(pool)) = route.readings.get(at) else return false
+  range_list(pool.from, pool.to).sum(minute => {
+    if other.readings.get(minute) is some(:working(_)) {
+      0
+    } else {
+      route.minutes.get(minute)?.faults else 0
+    }
+  }) >= 9
 }
 
 spec fn is_working(route: Connection, at: Int) -> Bool {

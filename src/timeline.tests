@@ -1,3 +1,4 @@
+import random
 import ./sketch
 
 // Describes each incident as "cause start..end". An open one has no end.
@@ -78,6 +79,29 @@ test "a stray fault that's pooled with a gateway's outage isn't an incident" {
   busy = "======XXXX=============== {fine}"
   thin = each(",__...xxxx---------------", "______xxxx...,______-----")
   expect incidents_in([busy, busy, busy, "{thin} {fine}"]) == "gateway a 6..10"
+}
+
+// Thin traffic that fails from `start` to `end`. At other times it only has stray faults, which are
+// too few to be trouble.
+fn thin_outage(start: Int, end: Int, edit rng: random.Rng) -> Text {
+  var traffic = ""
+  for minute in 0..40 {
+    symbols = if start <= minute < end { "xx,_" } else if minute % 2 == 0 { ",.-_" } else { ".-_" }
+    traffic.push_char(rng.choice(symbols.char_list()) else panic("there are symbols"))
+  }
+
+  traffic
+}
+
+test "a gateway's outage is one incident, whatever its thin connections' stray faults" (seed: Int) {
+  var rng = random.new(seed)
+  start = rng.below(15)
+  end = start + 1 + rng.below(15)
+  fine = "=".repeat(40)
+  busy = "=".repeat(start) + "X".repeat(end - start) + "=".repeat(40 - end)
+  var rows = List.filled(5, "{busy} {fine}")
+  for _ in 0..3 { rows.push("{thin_outage(start, end, edit rng)} {fine}") }
+  expect incidents_in(rows.map(row => row[..])) == "gateway a {start}..{end}"
 }
 
 test "a connection that fails long before or after a wider outage has its own incident" {
