@@ -34,7 +34,9 @@
 - The usual level needs three hours with 20 settled attempts each, or else 5% is assumed. It's never
   over 25%, so a connection that's always far worse than that is always an incident.
 - An incident's figures leave out customer mistakes. The table of totals has them.
-- Failures through a gateway that's down aren't held against a bank.
+- Faults aren't held against a bank if they came through a gateway that was down, or while its other
+  route worked.
+- A thin minute starts no incident if its pool only shows trouble because of another one's faults.
 - Both gateways can be blamed at once. Trouble in a switch that they share would look like that.
 - A bank has recovered when either route works. A gateway has when at least as many of its
   connections work as are still down. Connections that lag behind are listed under the incident.

@@ -74,8 +74,8 @@ don't rule out a panic, such as from counts that are large enough to overflow.
   Its two connections hold its own minutes, one from each gateway, and each one's usual level is the
   median of its own history, with the ceiling and the fallback in NOTES.md.
 - **Blame.** A bank is blamed only if, in the incident's first minute, each of its two connections had
-  a fault and was failing on enough attempts. A gateway is blamed only if two or more of its
-  connections were.
+  a fault and was failing on enough attempts, with nine or more of those faults in minutes when the
+  other wasn't working. A gateway is blamed only if two or more of its connections were failing.
 - **Recovery.** A connection is down from a failing minute until its first recovery, and at no other
   time. An incident ends only in a minute when its cause was working, as it was in five of the ten
   minutes from then. For a bank, that takes one working connection. For a gateway, it takes at least
@@ -86,8 +86,9 @@ don't rule out a panic, such as from counts that are large enough to overflow.
   That mistakes change no whole incident is only tested.
 - **Nothing is left out.** Any run of up to ten minutes that shows trouble has a failing minute. Each
   failing minute in the period is in, or within five minutes of, an incident that covers its
-  connection and that the report keeps. So is the minute when a connection went down, if it's still
-  down at any time in the period.
+  connection and that the report keeps, or else is pooled with a failing minute that is. A minute that
+  shows trouble by itself is never pooled. A connection that's down at any time in the period has
+  such an incident at some point in that outage.
 - **Routes.** A route is judged to work only if payments succeeded on it: in the last five minutes for
   an open incident, or during one that's over. That the report asks about the right route, and prints
   that answer, is only tested.

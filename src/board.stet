@@ -52,6 +52,38 @@ pub spec fn verdicts_of(readings: [Reading]) -> [Verdict] {
 
 pub fn Connection.is_failing(self, at: Size) -> Bool { @readings[at] is :failing(_) }
 
+// This minute is failing, and would be even if its pool's faults in the excused minutes had been
+// successes. So a stray fault can't take the blame for an outage that it was pooled with.
+pub fn Connection.fails_apart_from(self, at: Size, is_excused: fn(Size) -> Bool) -> Bool {
+  require at < @minutes.size
+  claim if result {
+    @readings[at] is :failing(pool)
+      and range_list(pool.from, pool.to)
+          .sum(minute => if is_excused(minute) { 0 } else { @minutes[minute].faults })
+        >= 9
+  }
+
+  claim if @readings[at] is :failing(pool) {
+    result or any minute in pool.from..pool.to { is_excused(minute) }
+  }
+
+  :failing(pool) = @readings[at] else return false
+  if is_excused(at) { return false }
+
+  var faults: Size = 0
+  for minute in pool.from..pool.to {
+    invariant faults == range_list(pool.from, minute)
+      .sum(done => if is_excused(done) { 0 } else { @minutes[done].faults })
+    invariant faults == @minutes[pool.from..minute].sum(done => done.faults)
+      or any done in pool.from..minute { is_excused(done) }
+
+    if not is_excused(minute) { faults += @minutes[minute].faults }
+  }
+
+  succeeded = pool.counted.succeeded + pool.counted.faults - faults
+  verdict.judge(Tally { ..pool.counted, succeeded, faults }, @usual.level) == :failing
+}
+
 // It has failed, and hasn't yet been seen to recover.
 pub fn Connection.is_down(self, at: Size) -> Bool {
   claim if at < @minutes.size { result == spell.is_unrecovered(verdicts_of(@readings), at) }
@@ -186,4 +218,22 @@ pub proof fn silence_ends_nothing(route: Connection, from: Size, to: Size) {
   require every at in from + 1..to + 1 { route.minutes[at].succeeded == 0 }
 
   claim route.is_down(to)
+}
+
+// A recovery takes ten minutes with no failure, so the failing minutes of a pool are in one spell.
+pub proof fn near_failures_share_a_spell(route: Connection, down: Spell, at: Int) {
+  require 0 <= at < route.minutes.size and route.readings[at] is :failing(_)
+  require route.spells.has(down) and down.has(at)
+
+  claim every near, each in route.readings {
+    if each is :failing(_) and at - 10 < near < at + 10 { down.has(near) }
+  } by {
+    verdicts = verdicts_of(route.readings)
+    prove every end in 0..verdicts.size {
+      every later in end..min(end + 10, verdicts.size) {
+        verdicts[end..min(end + 10, verdicts.size)][later - end] == verdicts[later]
+          and (verdicts[later] != :failing or not spell.is_recovery(verdicts, end))
+      }
+    }
+  }
 }

@@ -29,7 +29,7 @@ pub fn read_minutes(minutes: [Tally], usual: Level) -> List<Reading> {
   for last in 0..minutes.size {
     invariant readings.size == minutes.size and earliest <= last
     invariant every at, reading in readings {
-      (reading is :failing(_)) == (troubled[at] is :failing(_))
+      if reading is :failing(_) or troubled[at] is :failing(_) { reading == troubled[at] }
     }
 
     invariant every at, reading in readings { is_backed(reading, at, minutes, usual) }
@@ -66,27 +66,40 @@ fn find_trouble(minutes: [Tally], usual: Level) -> List<Reading> {
   }
 
   claim every at, reading in result {
-    if reading is :failing(_) {
-      not verdict.shows_health(minutes[at], usual)
-    } else {
-      not verdict.shows_trouble(minutes[at], usual)
-    }
+    if verdict.shows_trouble(minutes[at], usual) { fails_alone(reading) }
+  }
+
+  claim every at, reading in result {
+    if verdict.shows_health(minutes[at], usual) { reading is not :failing(_) }
   }
 
   claim misses_no_trouble(result, minutes, usual)
 
   var readings = minutes.map(minute => unjudged(minute)), earliest: Size = 0
   for last in 0..minutes.size {
-    invariant earliest <= last and (earliest == 0 or readings[earliest - 1] is :failing(_))
-    invariant every at in 0..last {
-      readings[at] is :failing(_) or not verdict.shows_trouble(minutes[at], usual)
+    invariant readings.size == minutes.size and every at, reading in readings {
+      reading is not :working(_) and is_backed(reading, at, minutes, usual)
     }
 
+    invariant earliest <= last and (earliest == 0 or readings[earliest - 1] is :failing(_))
+    invariant every at in 0..last {
+      fails_alone(readings[at]) or not verdict.shows_trouble(minutes[at], usual)
+    }
+
+    invariant every at in earliest..last { not verdict.shows_trouble(minutes[at], usual) }
     invariant misses_no_trouble(readings[..last], minutes, usual)
 
     stretch = shortest_with(:failing, minutes, earliest, last + 1, usual) else continue
+    spec before = earliest
     proof trouble_has_a_bad_minute(minutes, stretch.from, stretch.to, usual)
     for at in stretch.from..stretch.to {
+      invariant readings.size == minutes.size and every done, reading in readings {
+        reading is not :working(_) and is_backed(reading, done, minutes, usual)
+      }
+
+      invariant earliest >= before
+        and (at <= last or earliest == at or not verdict.shows_trouble(minutes[last], usual))
+
       if verdict.looks_bad(minutes[at], usual) {
         readings[at] = :failing(stretch)
         earliest = at + 1
@@ -165,10 +178,15 @@ spec fn is_true_to(stretch: Stretch, minutes: [Tally]) -> Bool {
     and stretch.counted.pending == minutes[stretch.from..stretch.to].sum(minute => minute.pending)
 }
 
-// A minute that shows trouble or health by itself is never drowned out by those around it.
+// A minute that shows trouble or health by itself is never drowned out by those around it, and one
+// that shows trouble isn't pooled.
 pub spec fn is_faithful(reading: Reading, minute: Tally, usual: Int) -> Bool {
-  (not verdict.shows_trouble(minute, usual) or reading is :failing(_))
+  (not verdict.shows_trouble(minute, usual) or fails_alone(reading))
     and (not verdict.shows_health(minute, usual) or reading is :working(_))
+}
+
+spec fn fails_alone(reading: Reading) -> Bool {
+  reading is :failing(stretch) and stretch.to == stretch.from + 1
 }
 
 // Any run of up to ten minutes that shows trouble has a failing minute, wherever it begins.

@@ -12,6 +12,10 @@ pub fn Spell.has(self, at: Int) -> Bool {
   @start <= at and if @recovered is some(end) { at < end } else { true }
 }
 
+pub spec fn Spell.overlaps(self, other: Spell) -> Bool {
+  @has(max(@start, other.start)) and other.has(max(@start, other.start))
+}
+
 pub fn find_all(verdicts: [Verdict]) -> List<Spell> {
   claim are_spells_of(result, verdicts)
 

@@ -60,8 +60,7 @@ pub fn Incident.left_down(self, state: Board, gateway: Gateway, bank: Size) -> S
   state.banks[bank].through(gateway).spells.first_where(down => down.start < end and down.has(end))
 }
 
-// This minute of a connection is in the incident's reach, or in a spell that the incident left
-// down.
+// This minute of a connection is in the incident's reach, or in a spell that overlaps it.
 pub spec fn Incident.accounts_for(
   self,
   state: Board,
@@ -73,7 +72,7 @@ pub spec fn Incident.accounts_for(
     and @cause.covers(gateway, bank)
     and (@reach.has(at)
       or state.banks[bank].through(gateway).spells
-        .any(down => @reach.has(down.start) and down.has(at)))
+        .any(down => down.has(at) and down.overlaps(@reach)))
 }
 
 fn is_explained(incidents: [Incident], gateway: Gateway, bank: Int, at: Int) -> Bool {
@@ -167,10 +166,50 @@ fn bank_verdict(state: Board, bank: Size, gateways: [Incident], at: Size) -> Ver
   claim if result == :failing { is_seen_failing(:bank(bank), state, at) }
   claim if result == :working { is_seen_working(:bank(bank), state, at) }
 
-  a = connection_verdict(state, :a, bank, gateways, at)
-  b = connection_verdict(state, :b, bank, gateways, at)
-  if a == :failing and b == :failing { return :failing }
-  if a == :working or b == :working { :working } else { :unclear }
+  if Gateway.all.all(gateway => speaks_against_bank(state, gateway, bank, gateways, at)) {
+    return :failing
+  }
+
+  routes = state.banks[bank]
+  if routes.a.is_working(at) or routes.b.is_working(at) { :working } else { :unclear }
+}
+
+fn speaks_against_bank(
+  state: Board,
+  gateway: Gateway,
+  bank: Size,
+  gateways: [Incident],
+  at: Size,
+) -> Bool {
+  require bank < state.banks.size and at < state.size
+  claim if result {
+    is_failing_beside(
+      state.banks[bank].through(gateway),
+      state.banks[bank].through(feed.other(gateway)),
+      at,
+    )
+  }
+
+  route = state.banks[bank].through(gateway)
+  other = state.banks[bank].through(feed.other(gateway))
+  prove if route.readings.get(at) is some(:failing(pool)) {
+    range_list(pool.from, pool.to).sum(minute => {
+      if is_explained(gateways, gateway, bank, minute) or clears_bank(other, at, minute) {
+        0
+      } else {
+        route.minutes[minute].faults
+      }
+    }) <= range_list(pool.from, pool.to).sum(minute => faults_beside(route, other, minute))
+  }
+
+  route.fails_apart_from(at, minute => {
+    is_explained(gateways, gateway, bank, minute) or clears_bank(other, at, minute)
+  })
+}
+
+// A bank wasn't down in a minute when this route to it worked, or had recovered since `at`.
+fn clears_bank(route: Connection, at: Size, minute: Size) -> Bool {
+  route.readings[minute] is :working(_) or (minute > at and not route.is_down(minute))
 }
 
 fn connection_incidents(
@@ -197,8 +236,20 @@ fn connection_verdict(
   known: [Incident],
   at: Size,
 ) -> Verdict {
+  claim if result == :failing {
+    is_seen_failing(:connection(gateway, bank), state, at)
+  } else {
+    is_covered(known, state, gateway, bank, at)
+  }
+
+  claim if result == :working { is_seen_working(:connection(gateway, bank), state, at) }
+
   route = state.banks[bank].through(gateway)
-  if route.is_failing(at) and not is_explained(known, gateway, bank, at) { return :failing }
+  is_unexplained = route.fails_apart_from(at, minute => {
+    route.is_failing(minute) and is_explained(known, gateway, bank, minute)
+  })
+
+  if is_unexplained { return :failing }
   if route.is_working(at) { :working } else { :unclear }
 }
 
@@ -281,13 +332,11 @@ spec fn is_failing(route: Connection, at: Int) -> Bool {
 // It's failing, and at least nine of the faults that show it came while `other` wasn't working.
 spec fn is_failing_beside(route: Connection, other: Connection, at: Int) -> Bool {
   some(:failing(pool)) = route.readings.get(at) else return false
-  range_list(pool.from, pool.to).sum(minute => {
-    if other.readings.get(minute) is some(:working(_)) {
-      0
-    } else {
-      route.minutes.get(minute)?.faults else 0
-    }
-  }) >= 9
+  range_list(pool.from, pool.to).sum(minute => faults_beside(route, other, minute)) >= 9
+}
+
+spec fn faults_beside(route: Connection, other: Connection, at: Int) -> Int {
+  if other.readings.get(at) is some(:working(_)) { 0 } else { route.minutes.get(at)?.faults else 0 }
 }
 
 spec fn is_working(route: Connection, at: Int) -> Bool {
@@ -297,15 +346,28 @@ spec fn is_working(route: Connection, at: Int) -> Bool {
 pub spec fn is_down(route: Connection, at: Int) -> Bool { route.spells.any(down => down.has(at)) }
 
 spec fn is_on_timeline(incidents: [Incident], state: Board, gateway: Gateway, bank: Int) -> Bool {
-  every at in 0..state.size {
-    if is_failing(state.banks[bank].through(gateway), at) {
-      incidents.any(incident => incident.cause.covers(gateway, bank) and incident.reach.has(at))
-    }
+  every at in 0..state.size { is_covered(incidents, state, gateway, bank, at) }
+}
+
+// If this minute is failing, then it or another failing minute of its pool is in the reach of an
+// incident that covers the connection.
+spec fn is_covered(
+  incidents: [Incident],
+  state: Board,
+  gateway: Gateway,
+  bank: Int,
+  at: Int,
+) -> Bool {
+  route = state.banks[bank].through(gateway)
+  some(:failing(pool)) = route.readings.get(at) else return true
+  any minute in pool.from..pool.to {
+    is_failing(route, minute)
+      and incidents.any(each => each.cause.covers(gateway, bank) and each.reach.has(minute))
   }
 }
 
-// From the minute `first` on, each minute in which a connection is failing is in the reach of an
-// incident that covers it, and each in which it's down is accounted for.
+// From the minute `first` on, each minute in which a connection is failing is covered, and each in
+// which it's down is accounted for.
 pub spec fn leaves_nothing_out(incidents: [Incident], state: Board, first: Size) -> Bool {
   every gateway: Gateway {
     every bank in 0..state.banks.size {
@@ -322,9 +384,8 @@ spec fn is_shown(
   at: Int,
 ) -> Bool {
   route = state.banks[bank].through(gateway)
-  is_in_reach = incidents.any(each => each.cause.covers(gateway, bank) and each.reach.has(at))
   is_accounted_for = incidents.any(each => each.accounts_for(state, gateway, bank, at))
-  (is_in_reach or not is_failing(route, at)) and (is_accounted_for or not is_down(route, at))
+  is_covered(incidents, state, gateway, bank, at) and (is_accounted_for or not is_down(route, at))
 }
 
 // A connection that's down began by failing, and the incident that explains that is kept.
@@ -347,6 +408,10 @@ proof fn lingering_is_enough(
   route = state.banks[bank].through(gateway)
   if route.spells.first_where(each => each.has(at)) is some(down) {
     prove is_failing(route, down.start)
+    prove is_covered(all, state, gateway, bank, down.start)
+    prove is_covered(all, state, gateway, bank, at)
+    board.near_failures_share_a_spell(route, down, down.start)
+    if is_failing(route, at) { board.near_failures_share_a_spell(route, down, at) }
     prove all.any(each => each.accounts_for(state, gateway, bank, at))
   }
 }

@@ -43,6 +43,9 @@ test "a bank isn't blamed for two outages at different times" {
 test "a stray fault doesn't pin a later outage through one gateway on the bank" {
   expect incidents_in(["X============ ,...xxxx====="]) == "a to 0 0..1, b to 0 0..8"
   expect incidents_in(["X=====_________ ,.._.-xxx======"]) == "a to 0 0..1, b to 0 0..9"
+
+  // The successes from before a bank's outage still make up the pool's 20 attempts.
+  expect incidents_in(["==XXX===== --xxx-----"]) == "bank 0 2..5"
 }
 
 test "silence, a trickle and pending results end no incident" {
