@@ -335,6 +335,19 @@ test "a connection is still failing when its gateway goes down too" {
   })
 }
 
+test "a gateway's incident that's only open for want of traffic doesn't hide a bank's" {
+  with_gateways(() => {
+    for bank in ["011", "033", "044"] {
+      Peers.draw(bank, "XX__________________", "====================")
+    }
+
+    Peers.draw("057", "XX===============XXX", "=================XXX")
+    run = run_command("")
+    expect run.stdout.contains("Call Alpha (incident 1).\nCall Zenith (057) (incident 2).\n")
+    expect run.stdout.contains("Last seen failing at 09:41.")
+  })
+}
+
 test "a gateway's recovery doesn't speak for its silent connections" {
   with_gateways(() => {
     fine = "=".repeat(16)
