@@ -137,3 +137,26 @@ test "a bank's outage goes on through a gateway's" {
   expect incidents_in(["XXXXXXXXXX===== XXXXXXXXXX=====", rest, rest, rest])
     == "bank 0 0..10, gateway a 6..8"
 }
+
+// Gateway A fails, and three of its connections stay silent until they're tried again at minute 55.
+test "a new outage on a working connection is its own, whatever the gateway did at other times" {
+  fine = "=".repeat(60)
+  moved = "XX" + "_".repeat(53) + each("_____", "XXXXX", "=====")
+  start = each(12, 25, 40)
+  end = start + each(1, 8)
+  outage = "=".repeat(start) + "X".repeat(end - start) + "=".repeat(60 - end)
+  kept = each("XX", "==", "__") + outage[2..]
+  (other, cause) = each((outage, "bank 0"), (fine, "a to 0"))
+
+  found = incidents_in(["{kept} {other}", "{moved} {fine}", "{moved} {fine}", "{moved} {fine}"])
+  gateway_end = if moved.ends_with("=") { "55" } else { "" }
+  expect found == "gateway a 0..{gateway_end}, {cause} {start}..{end}"
+}
+
+test "a gateway still explains a connection that hasn't worked since it was last seen failing" {
+  fine = "=".repeat(12)
+  moved = "XX__________ {fine}"
+  (traffic, own) =
+    each(("_________XXX", ""), ("=======XXXXX", ""), ("========XXXX", ", a to 0 8.."))
+  expect incidents_in(["{traffic} {fine}", moved, moved, moved]) == "gateway a 0..{own}"
+}
