@@ -43,6 +43,8 @@
 - A gateway's or a bank's incident also explains its connections' failures for up to five minutes on
   either side. It names those connections, and stays on the timeline while any of them is still
   down. A connection that fails for longer gets its own incident.
+- An incident doesn't explain a new failure on a connection that has worked more than five minutes
+  after the cause was last seen failing.
 - A past incident's other route "worked" if it was never down, and was working for half of the time.
 - There's a warning if a gateway has no attempts in the last five minutes, or if a connection has 20
   or more results pending in older minutes that are mostly pending. Warnings don't change the exit code.

@@ -144,17 +144,20 @@ fn Account.detours(self, other: Gateway, banks: [read Bank]) -> List<Text> {
     .map(((lead, group)) => "{lead} {group.join(", ")}.")
 }
 
-// Returns the banks that were failing through this gateway at some point in the incident's reach.
+// Returns the banks that had a failure through this gateway that the incident explains.
 fn Account.banks_hit(self, gateway: Gateway) -> List<read Bank> {
   end = @incident.reach.recovered else @state.size
   var hit = List<read Bank>()
-  for bank in @state.banks {
-    if any at in @incident.reach.start..end { bank.through(gateway).is_failing(at) } {
-      hit.push(bank)
-    }
+  for position, bank in @state.banks {
+    if any at in @incident.reach.start..end { @is_hit(gateway, position, at) } { hit.push(bank) }
   }
 
   hit
+}
+
+fn Account.is_hit(self, gateway: Gateway, bank: Size, at: Size) -> Bool {
+  @state.banks[bank].through(gateway).is_failing(at)
+    and @incident.explains(@state, gateway, bank, at)
 }
 
 fn Account.is_open(self) -> Bool { @incident.spell.recovered is none }

@@ -12,6 +12,15 @@ pub fn Spell.has(self, at: Int) -> Bool {
   @start <= at and if @recovered is some(end) { at < end } else { true }
 }
 
+pub fn Spell.failing_minutes(self, verdicts: [Verdict]) -> List<Size> {
+  var failing = List<Size>()
+  for at in @start..=@last_failing {
+    if verdicts[at] == :failing { failing.push(at) }
+  }
+
+  failing
+}
+
 pub spec fn Spell.overlaps(self, other: Spell) -> Bool {
   @has(max(@start, other.start)) and other.has(max(@start, other.start))
 }

@@ -21,8 +21,18 @@ pub fn Cause.covers(self, gateway: Gateway, bank: Int) -> Bool {
 }
 
 // `spell` is when the cause itself was seen to be down. `reach` adds the few minutes on either side
-// in which it still explains a failure.
-pub data Incident { cause: Cause, spell: Spell, reach: Spell }
+// in which it still explains a failure. `sightings` has the spell's failing minutes, in order.
+pub data Incident { cause: Cause, spell: Spell, reach: Spell, sightings: List<Size> }
+
+// Silence can keep an incident open for hours. That doesn't explain a new failure on a connection
+// that has worked well after the cause was last seen failing.
+pub fn Incident.explains(self, state: Board, gateway: Gateway, bank: Size, at: Size) -> Bool {
+  if not (@cause.covers(gateway, bank) and @reach.has(at)) { return false }
+
+  seen = @sightings[@sightings.partition_point(minute => minute <= at + max_lag) - 1]
+  route = state.banks[bank].through(gateway)
+  not any since in seen + max_lag + 1..at { route.is_working(since) }
+}
 
 // Returns true unless the incident, and the trouble on every connection that it left down, was over
 // by this minute.
@@ -75,8 +85,14 @@ pub spec fn Incident.accounts_for(
         .any(down => down.has(at) and down.overlaps(@reach)))
 }
 
-fn is_explained(incidents: [Incident], gateway: Gateway, bank: Int, at: Int) -> Bool {
-  incidents.any(incident => incident.cause.covers(gateway, bank) and incident.reach.has(at))
+fn is_explained(
+  incidents: [Incident],
+  state: Board,
+  gateway: Gateway,
+  bank: Size,
+  at: Size,
+) -> Bool {
+  incidents.any(incident => incident.explains(state, gateway, bank, at))
 }
 
 // Returns the incidents that still mattered in the minute `first`, or began later.
@@ -134,6 +150,7 @@ fn gateway_incidents(state: Board, gateway: Gateway) -> List<Incident> {
     cause: :gateway(gateway),
     spell: found,
     reach: widened(found, routes),
+    sightings: found.failing_minutes(verdicts),
   })
 }
 
@@ -157,8 +174,12 @@ fn bank_incidents(state: Board, bank: Size, gateways: [Incident]) -> List<Incide
   verdicts = List.filled_by(state.size, at => bank_verdict(state, bank, gateways, at))
   proof recoveries_are_seen(:bank(bank), state, verdicts)
   routes = state.banks[bank].a.spells + state.banks[bank].b.spells
-  spell.find_all(verdicts)
-    .map(found => Incident { cause: :bank(bank), spell: found, reach: widened(found, routes) })
+  spell.find_all(verdicts).map(found => Incident {
+    cause: :bank(bank),
+    spell: found,
+    reach: widened(found, routes),
+    sightings: found.failing_minutes(verdicts),
+  })
 }
 
 // Failures through a gateway that's down say nothing about the bank. One working route clears it.
@@ -194,7 +215,7 @@ fn speaks_against_bank(
   other = state.banks[bank].through(feed.other(gateway))
   prove if route.readings.get(at) is some(:failing(pool)) {
     range_list(pool.from, pool.to).sum(minute => {
-      if is_explained(gateways, gateway, bank, minute) or clears_bank(other, at, minute) {
+      if is_explained(gateways, state, gateway, bank, minute) or clears_bank(other, at, minute) {
         0
       } else {
         route.minutes[minute].faults
@@ -203,7 +224,7 @@ fn speaks_against_bank(
   }
 
   route.fails_apart_from(at, minute => {
-    is_explained(gateways, gateway, bank, minute) or clears_bank(other, at, minute)
+    is_explained(gateways, state, gateway, bank, minute) or clears_bank(other, at, minute)
   })
 }
 
@@ -224,8 +245,12 @@ fn connection_incidents(
 
   verdicts = List.filled_by(state.size, at => connection_verdict(state, gateway, bank, wide, at))
   proof recoveries_are_seen(:connection(gateway, bank), state, verdicts)
-  spell.find_all(verdicts)
-    .map(found => Incident { cause: :connection(gateway, bank), spell: found, reach: found })
+  spell.find_all(verdicts).map(found => Incident {
+    cause: :connection(gateway, bank),
+    spell: found,
+    reach: found,
+    sightings: found.failing_minutes(verdicts),
+  })
 }
 
 // A failure only counts if none of the `known` incidents explains it.
@@ -246,7 +271,7 @@ fn connection_verdict(
 
   route = state.banks[bank].through(gateway)
   is_unexplained = route.fails_apart_from(at, minute => {
-    route.is_failing(minute) and is_explained(known, gateway, bank, minute)
+    route.is_failing(minute) and is_explained(known, state, gateway, bank, minute)
   })
 
   if is_unexplained { return :failing }
