@@ -452,6 +452,16 @@ test "a bank is still failing if either route failed in the last five minutes" {
   })
 }
 
+test "a gateway is still failing if the one bank that was left on it is" {
+  with_gateways(() => {
+    for bank in ["011", "033"] { Peers.draw(bank, "XX__________", "============") }
+    Peers.draw("057", "XXXXXXXXXXXX", "============")
+    run = run_command("")
+    expect run.stdout.contains("OPEN: gateway Alpha")
+    expect run.stdout.contains("Still failing as of 09:59.")
+  })
+}
+
 test "a connection that has been down all day is still an incident" {
   with_gateways(() => {
     for hours in 0..27 { Peers.add("alpha", "058", hours * 60 + 1, `{"91":50}`) }
