@@ -143,6 +143,31 @@ test "a route that's printed as working has fresh successes, and no fresh outage
   }
 }
 
+test "an open incident is dated no earlier than a failure that it has had no break from" (
+  seed: Int,
+) {
+  var rng = random.new(seed)
+  feeds = mixed_feeds(edit rng)
+  findings = report_from(feeds, span.start)
+  for incident in findings.incidents.filter(incident => incident.spell.recovered is none) {
+    story = Account(incident, findings.watched, feeds, findings.state).details().join("\n")
+    dated = List
+        .filled_by(span.end, at => "{period.time_text(at)}.")
+        .find_where(time => story.contains(time))
+      else panic("an open incident has a time")
+    for gateway in Gateway.all {
+      for bank, code in codes {
+        later = feeds.of(gateway).ledger.minutes(code, Period { start: dated + 1, end: span.end })
+        before = feeds.of(gateway).ledger
+          .minutes(code, Period { start: incident.spell.last_failing, end: dated + 1 })
+        if incident.cause.covers(gateway, bank) and before.all(minute => minute.faults >= 20) {
+          expect (later.first()?.faults else 0) < 20
+        }
+      }
+    }
+  }
+}
+
 test "customers' mistakes change no incident" (seed: Int) {
   var rng = random.new(seed)
   feeds = mixed_feeds(edit rng)
