@@ -80,11 +80,12 @@ fn Account.recovery(self) -> List<Text> {
   ["Last seen failing at {@time(last)}. Nothing since is enough to show a recovery."]
 }
 
-// For an open incident. A bank's or a connection's own failures may be hidden by a wider incident.
+// For an open incident. A bank's or a connection's own failures may be hidden by a wider incident,
+// and a gateway's may have dwindled to one connection.
 fn Account.last_failing(self) -> Size {
   for at in reverse @incident.spell.last_failing + 1..@state.size {
     is_failing = match @incident.cause {
-      :gateway(_) => false
+      :gateway(gateway) => any bank in 0..@state.banks.size { @is_hit(gateway, bank, at) }
       :bank(bank) => @state.banks[bank].a.is_failing(at) or @state.banks[bank].b.is_failing(at)
       :connection(gateway, bank) => @state.banks[bank].through(gateway).is_failing(at)
     }
