@@ -221,6 +221,15 @@ test "a slow gateway is given up on, and the pages that came are kept" {
   })
 }
 
+test "a gateway that takes 12 seconds to answer is read with --timeout 5m" {
+  with_gateways(() => {
+    add_revised_minutes()
+    set_peer("alpha", :slow(12s))
+    run = run_command("--timeout 5m")
+    expect run.exit_code == 0 and totals(run, "Alpha") == "20 16 2 1 1"
+  })
+}
+
 test "unknown codes are listed, without their control characters" {
   with_gateways(() => {
     Peers.add("beta", "058", 1, `{"X1":2,"\u001b[2J":1,"X2":0}`)
