@@ -230,6 +230,15 @@ test "a gateway that takes 12 seconds to answer is read with --timeout 5m" {
   })
 }
 
+test "whatever the time limit, a slow call is waited for and a stalled one is tried again" {
+  (limit, patience) = each((15s, 10s), (1m, 20s), (5m, 100s), (30m, 10m))
+  (delay, calls) = each((patience - 1s, 2), (patience + 1s, 3))
+  with_gateways(() => {
+    Peers.answer_call(1, FakeResponse { body: `{"rows":[]}`, delay_ms: delay.ms() })
+    expect run_command("--timeout {limit}").exit_code == 0 and Peers.alpha_calls == calls
+  })
+}
+
 test "unknown codes are listed, without their control characters" {
   with_gateways(() => {
     Peers.add("beta", "058", 1, `{"X1":2,"\u001b[2J":1,"X2":0}`)
