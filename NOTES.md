@@ -29,8 +29,9 @@
   then is shown unless it was seen to end. One that went silent before that needs a longer `--last`.
 - An unknown response code counts as a fault, and the report lists it.
 - Of two rows with the same minute, bank and revision, the one fetched later stands.
-- A call is tried up to three times. A bad row spoils its page and ends that gateway's reading, but
-  the pages before it are kept. The period is fetched before its history.
+- A call is tried up to three times. Each try may take a third of `--timeout`, or 10 seconds if that's
+  more. A bad row spoils its page and ends that gateway's reading, but the pages before it are kept.
+  The period is fetched before its history.
 - The usual level needs three hours with 20 settled attempts each, or else 5% is assumed. It's never
   over 25%, so a connection that's always far worse than that is always an incident.
 - An incident's figures leave out customer mistakes. The table of totals has them.

@@ -7,20 +7,24 @@ import ./feed { Feed, Page, Row }
 import ./ledger { Entry, Slot }
 import ./period { Period }
 
+const max_attempts = 3
+const min_attempt_time = 10s
+
 pub type Source { name: Text, api: web.Client }
 
-pub fn configured_sources() -> (Source, Source) {
+pub fn configured_sources(time_limit: Duration) -> (Source, Source) {
   a = web.from_env(url: "GATEWAY_A_URL", bearer: "GATEWAY_A_TOKEN")
   b = web.from_env(url: "GATEWAY_B_URL", bearer: "GATEWAY_B_TOKEN")
   (
-    Source.new(Env.get("GATEWAY_A_NAME") else "Gateway A", a),
-    Source.new(Env.get("GATEWAY_B_NAME") else "Gateway B", b),
+    Source.new(Env.get("GATEWAY_A_NAME") else "Gateway A", a, time_limit),
+    Source.new(Env.get("GATEWAY_B_NAME") else "Gateway B", b, time_limit),
   )
 }
 
-fn Source.new(name: Str, api: web.Client) -> Source {
-  retry = web.Retry { max_attempts: 3, statuses: [429, 500, 502, 503, 504] }
-  Source { name, api: web.Client { ..api, retry } }
+fn Source.new(name: Str, api: web.Client, time_limit: Duration) -> Source {
+  retry = web.Retry { max_attempts, statuses: [429, 500, 502, 503, 504] }
+  timeout = max(time_limit / max_attempts, min_attempt_time)
+  Source { name, api: web.Client { ..api, retry, timeout } }
 }
 
 // Reads the periods in order. A gateway that's down may well not answer here either, so this

@@ -84,7 +84,7 @@ fn main() -> u8 {
 
   options = cli.read<Options>("outage") catch e { return cli.report(e) }
   (history, span) = options.periods(Clock.now()) catch e { return cli.report(e) }
-  (source_a, source_b) = fetch.configured_sources() catch e {
+  (source_a, source_b) = fetch.configured_sources(options.timeout) catch e {
     return io.report(Exit.bad_setting.code, "outage: {e}")
   }
 
