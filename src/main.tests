@@ -540,6 +540,13 @@ test "results that are stuck pending are pointed out, but blame nobody" {
   })
 }
 
+test "results that have been stuck for an hour get a warning with --last 5m" {
+  with_gateways(() => {
+    Peers.draw("057", "P".repeat(60), "=====")
+    expect run_command("--last 5m").stdout.contains("results stuck pending")
+  })
+}
+
 // ## Options and settings
 
 test "--last and --until choose the minutes" {
