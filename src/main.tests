@@ -547,6 +547,17 @@ test "results that have been stuck for an hour get a warning with --last 5m" {
   })
 }
 
+test "however short the period, each blind spot that lasts until now gets its warning" {
+  last = each(1..=16)
+  with_gateways(() => {
+    for minutes_ago in 1..=20 { Peers.add("alpha", "057", minutes_ago, `{"09":2}`) }
+    Peers.draw("057", "", "=" + "_".repeat(20))
+    run = run_command("--last {last}m")
+    expect run.stdout.contains("Warning: Beta has reported no attempts after 09:39.")
+    expect run.stdout.contains("to 09:54, for Zenith (057).")
+  })
+}
+
 // ## Options and settings
 
 test "--last and --until choose the minutes" {
