@@ -48,4 +48,5 @@
   after the cause was last seen failing.
 - A past incident's other route "worked" if it was never down, and was working for half of the time.
 - There's a warning if a gateway has no attempts in the last five minutes, or if a connection has 20
-  or more results pending in older minutes that are mostly pending. Warnings don't change the exit code.
+  or more results pending in older minutes that are mostly pending. That looks at the period, or the
+  last 15 minutes if that's longer. Warnings don't change the exit code.

@@ -3,6 +3,7 @@
 import ./board { Board }
 import ./feed { Feed, Gateway }
 import ./period { Minute, Period }
+import ./reading
 import ./verdict
 
 // It's normal for results to be pending, or for a gateway to have no rows, for this long.
@@ -36,10 +37,12 @@ fn silence(state: Board, gateway: Gateway, watched: Period) -> Text? {
 }
 
 // Looks for the minutes, past their grace, in which most of a connection's results are pending.
+// A short period has few or none of those, so it goes back far enough to have a pool's worth.
 fn backlog(state: Board, gateway: Gateway, watched: Period, span: Period) -> Text? {
+  start = (span.end - grace_minutes - reading.max_stretch).clamp(watched.start, span.start)
   var stuck_minutes = List<Minute>(), names = List<Text>(), total = 0
   for bank in state.banks {
-    minutes = bank.through(gateway).minutes[span.start - watched.start..]
+    minutes = bank.through(gateway).minutes[start - watched.start..]
     stuck = List
       .filled_by(max(minutes.size - grace_minutes, 0), at => at)
       .filter(at => minutes[at].pending * 2 > minutes[at].evidence())
@@ -48,7 +51,7 @@ fn backlog(state: Board, gateway: Gateway, watched: Period, span: Period) -> Tex
 
     total += pending
     names.push(bank.name)
-    for at in stuck { stuck_minutes.push(span.start + at) }
+    for at in stuck { stuck_minutes.push(start + at) }
   }
 
   first = span.label(try stuck_minutes.min())
