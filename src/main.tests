@@ -443,6 +443,16 @@ test "a past outage's other route isn't said to have worked if it was silent or 
   })
 }
 
+test "a busy route that can't be judged isn't just said to have too few results" {
+  outcomes = each(`{"00":880,"91":120}`, `{"00":800,"09":200}`)
+  with_gateways(() => {
+    Peers.draw("058", each("=====XXXXX", "XXXXX====="), "")
+    for minutes_ago in 1..=10 { Peers.add("beta", "058", minutes_ago, outcomes) }
+    expect run_command("").stdout
+      .contains("the results through Beta are too few or too mixed for GTBank (058).")
+  })
+}
+
 test "a connection is listed as lagging only if it's over five minutes behind its gateway" {
   with_gateways(() => {
     fine = "=".repeat(14)
