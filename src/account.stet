@@ -138,7 +138,7 @@ fn Account.detours(self, other: Gateway, banks: [read Bank]) -> List<Text> {
   groups = [
     (if @is_open() { "Route: {name} works for" } else { "Route: {name} worked for" }, works),
     ("No route: {name} also had trouble with", troubled),
-    ("Can't tell: there are too few results through {name} for", unknown),
+    ("Can't tell: the results through {name} are too few or too mixed for", unknown),
   ]
   groups
     .filter(((_, group)) => not group.is_empty())

@@ -279,7 +279,7 @@ test "a morning with each kind of incident" {
          Through Alpha: 1,520 faults in 1,600 attempts (95.0%).
          Still failing as of 09:59.
          Route: Beta works for 011, Zenith (057), GTBank (058).
-         Can't tell: there are too few results through Beta for 033.
+         Can't tell: the results through Beta are too few or too mixed for 033.
 
              attempts  succeeded  failed: customer  failed: fault  pending
       Alpha    14,595      9,442             2,970          2,183        0
@@ -432,7 +432,10 @@ test "when both gateways are down, neither is offered as a route" {
 
 test "a past outage's other route isn't said to have worked if it was silent or in trouble" {
   (beta, verdict) = each(
-    ("_______________", "Can't tell: there are too few results through Beta for GTBank (058)."),
+    (
+      "_______________",
+      "Can't tell: the results through Beta are too few or too mixed for GTBank (058).",
+    ),
     ("====X==========", "No route: Beta also had trouble with GTBank (058)."),
   )
   with_gateways(() => {
