@@ -597,6 +597,16 @@ test "the gateways' names and the time limit have defaults" {
   })
 }
 
+test "a blank name gets the default too" {
+  with_gateways(() => {
+    Peers.draw("058", "X", "=")
+    Peers.draw("057", "=", "X")
+    run = run_command("GATEWAY_A_NAME= GATEWAY_B_NAME=")
+    expect run.stdout.contains("Call Gateway A, about GTBank (058)")
+    expect run.stdout.contains("Call Gateway B, about Zenith (057)")
+  })
+}
+
 test "a bad option or setting exits with 2 before any call" {
   with_gateways(() => {
     since = checkpoint()
