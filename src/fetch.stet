@@ -16,9 +16,13 @@ pub fn configured_sources(time_limit: Duration) -> (Source, Source) {
   a = web.from_env(url: "GATEWAY_A_URL", bearer: "GATEWAY_A_TOKEN")
   b = web.from_env(url: "GATEWAY_B_URL", bearer: "GATEWAY_B_TOKEN")
   (
-    Source.new(Env.get("GATEWAY_A_NAME") else "Gateway A", a, time_limit),
-    Source.new(Env.get("GATEWAY_B_NAME") else "Gateway B", b, time_limit),
+    Source.new(name_or(Env.get("GATEWAY_A_NAME") else "", "Gateway A"), a, time_limit),
+    Source.new(name_or(Env.get("GATEWAY_B_NAME") else "", "Gateway B"), b, time_limit),
   )
+}
+
+fn name_or(name: Str, fallback: Str) -> Text {
+  if name.is_blank() { fallback } else { name }
 }
 
 fn Source.new(name: Str, api: web.Client, time_limit: Duration) -> Source {
