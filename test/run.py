@@ -48,6 +48,15 @@ def check_a_large_calm_day():
     assert expected in [line.split() for line in result.stdout.splitlines()], result.stdout
 
 
+def check_a_row_of_absurd_counts():
+    served = gateways.Gateways()
+    outcomes = {f"X{code}": 2**32 - 1 for code in range(400_000)}
+    row = {"minute": "2026-06-01T11:59:00+01:00", "bank": "058", "revision": 1, "outcomes": outcomes}
+    served.page = lambda url: {"rows": [row] if "alpha" in url.path else []}
+    result = served.run([PROGRAM, "--until", NOON], capture_output=True, text=True)
+    assert result.returncode == 3 and "all of Alpha's counts" in result.stdout, result.stderr
+
+
 def check_usage():
     assert "GATEWAY_A_URL" in subprocess.check_output([PROGRAM, "--help"], text=True)
     settings = {name: value for name, value in os.environ.items() if name != "GATEWAY_A_URL"}
@@ -57,4 +66,5 @@ def check_usage():
 
 check_demo()
 check_a_large_calm_day()
+check_a_row_of_absurd_counts()
 check_usage()
