@@ -24,13 +24,18 @@ fn is_whole_minute(stamp: time.Timestamp) -> Bool {
   nanos == 0 and seconds % 60 == 0 and period.minute_of(stamp.moment()) is not none
 }
 
+// The total is limited as each count is, so that a pool's arithmetic can't overflow.
+type Outcomes = Map<Text, u32>
+  where it.values().sum(count => Int(count)) <= u32.max_value(),
+    "has too many attempts for one minute"
+
 // All of the attempts that began in one minute, to one bank, by response code.
 pub data Row is Json {
   minute: time.Timestamp,
   bank: BankCode,
   bank_name: Text? = none,
   revision: Size,
-  outcomes: Map<Text, u32>,
+  outcomes: Outcomes,
 } where is_whole_minute(minute), "minute must be a whole minute, in 1970 or later"
 
 pub spec fn Row.is_for(self, slot: Slot) -> Bool {

@@ -154,6 +154,7 @@ test "a page that makes no sense is refused" {
     ("058", " 058"),
     (":5", ":-5"),
     (":5", ":4294967296"),
+    (":5", `:4294967295,"91":1`),
     (":5", `:5,"00":5`),
     (`"revision":1,`, ""),
     ("}}", "}"),
