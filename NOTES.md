@@ -3,13 +3,31 @@
 ## Open questions
 
 - **What do the real gateways' APIs look like?** SPEC.md doesn't say. The program expects both to
-  serve the API in README.md, with ISO 8583 / NIP response codes and the same bank codes.
+  serve the API in README.md, with the same bank codes. Please check the response codes in
+  src/tally.stet against theirs. It mixes ISO 8583 and NIP, which may disagree on 06 and 08, and it
+  lacks 01 and 05, which therefore count as faults.
 - **How many attempts are "enough", and how bad is "trouble"?** SPEC.md gives no numbers. Ours
   haven't been tried on real traffic. With them, a connection that has under two attempts a minute is
-  never judged.
-- **Should results that stay pending become an incident?** For now they only get a warning.
+  never judged. A gateway that loses a quarter of its payments is sometimes shown as several connections.
+- **Is traffic "thin" by a fixed count, or compared with usual?** For now it's fixed, so 20 successes
+  in ten minutes end an outage, even on a connection that usually has 100 a minute. Asking for a share
+  of the usual traffic would keep it open until the traffic is moved back.
+- **Should a bank be blamed if it fails through one gateway, and then through the other once its
+  traffic is moved there?** For now both have to fail in the same minute, so this is two connections'
+  incidents, each saying that it could be the bank. It could be blamed whenever both are down.
+- **Can a long outage become usual?** For now it can, once it fills over half of the history. After 16
+  hours at 30% faults, a connection counts as working, and only a longer `--last` shows the incident.
+  A week's history, or a lower ceiling than 25%, would make that rarer.
+- **Should an outage be remembered between runs?** For now one that ended in silence is forgotten once
+  it's older than the history, which is 27 hours by default. The command can then exit with 0, though
+  no recovery was seen. Keeping rule 2 for longer would take a saved file.
+- **Should results that stay pending become an incident?** For now they only get a warning, and none
+  if half or fewer are stuck. A route is also still said to work for four minutes after its last
+  working minute, even if every attempt since is pending or a fault, unless those show trouble.
 - **Should a gateway that answers with no rows count as unread?** For now it gets a warning, and the
   command can still exit with 0, so a script that only reads the exit code would miss it.
+- **Should the same URL for both gateways be refused?** For now it isn't, since the token may choose
+  the gateway. If it's a slip, one gateway's word is enough to blame a bank.
 
 ## Rules that must always hold
 

@@ -49,6 +49,7 @@ RFC 3339, and `to` is left out of the range. While `next` is set, it asks again 
 A row has all the attempts that began in that minute, by response code, and its highest revision
 stands. Both gateways have to use the same bank codes, and `bank_name` is optional. The table in
 src/tally.stet sorts the response codes into successes, customer mistakes, faults and pending.
+A page can have up to 16 MiB, and a row up to 4,294,967,295 attempts.
 
 ## How it decides
 
@@ -64,7 +65,7 @@ src/tally.stet sorts the response codes into successes, customer mistakes, fault
 
 The proofs run from the pages that the HTTP client returns to the report's list of incidents and
 the exit code. They stop short of the printed text. They're about runs that finish, and
-don't rule out a panic, such as from counts that are large enough to overflow.
+don't rule out a panic, or running out of memory: 30 days of 60 banks take 450 MB or more.
 
 - **Counting.** Each minute that's counted has the attempts of one fetched row, with the highest
   revision that was fetched for that bank and minute, and no fetched minute is lost. A period's total
@@ -80,7 +81,8 @@ don't rule out a panic, such as from counts that are large enough to overflow.
   time. An incident ends only in a minute when its cause was working, as it was in five of the ten
   minutes from then. For a bank, that takes one working connection. For a gateway, it takes at least
   one, and as many as are still down. A working minute has a success, and enough attempts with no
-  failing minute among them. So silence or thin traffic can't end anything.
+  failing minute among them. So neither silence nor fewer than 20 attempts in ten minutes can end
+  anything. This is about one run, which doesn't know of an outage from before its history.
 - **Mistakes and pending results.** Customer mistakes change no verdict on a set of attempts. Nor is a
   verdict of failing or working overturned by pending attempts going on to succeed or to be faults.
   That mistakes change no whole incident is only tested.
@@ -90,8 +92,8 @@ don't rule out a panic, such as from counts that are large enough to overflow.
   shows trouble by itself is never pooled. A connection that's down at any time in the period has
   such an incident at some point in that outage.
 - **Routes.** A route is judged to work only if payments succeeded on it: in the last five minutes for
-  an open incident, or during one that's over. That the report asks about the right route, and prints
-  that answer, is only tested.
+  an open incident, or during one that's over. That a route which works is offered, that the report
+  asks about the right one, and that it prints the answer, are only tested.
 - **The exit code.** A gateway counts as read in full only if every page came, from the first to one
   with no `next`, for both the period and its history. A run that makes a report exits with 3 unless
   both were. Otherwise it exits with 0 if every incident has ended and no connection is down, and with
@@ -103,6 +105,7 @@ A page's fields and ranges, as it's read, and the options and settings.
 
 ## What's only tested
 
+- That good options and settings are accepted.
 - The requests' URLs and tokens, reading JSON, retries and the time limit.
 - The table of response codes, which the proofs take on trust.
 - That the later of two rows with the same revision stands. That's only proved for adding one row.
