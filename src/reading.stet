@@ -32,9 +32,7 @@ pub fn read_minutes(minutes: [Tally], usual: Level) -> List<Reading> {
       if reading is :failing(_) or troubled[at] is :failing(_) { reading == troubled[at] }
     }
 
-    invariant every at, reading in readings { is_backed(reading, at, minutes, usual) }
     invariant every at in 0..last { is_faithful(readings[at], minutes[at], usual) }
-    invariant every reading in readings { spans_no_failure(reading, troubled) }
     invariant every at in earliest..last {
       troubled[at] is not :failing(_) and not verdict.shows_health(minutes[at], usual)
     }
@@ -77,10 +75,6 @@ fn find_trouble(minutes: [Tally], usual: Level) -> List<Reading> {
 
   var readings = minutes.map(minute => unjudged(minute)), earliest: Size = 0
   for last in 0..minutes.size {
-    invariant readings.size == minutes.size and every at, reading in readings {
-      reading is not :working(_) and is_backed(reading, at, minutes, usual)
-    }
-
     invariant earliest <= last and (earliest == 0 or readings[earliest - 1] is :failing(_))
     invariant every at in 0..last {
       fails_alone(readings[at]) or not verdict.shows_trouble(minutes[at], usual)

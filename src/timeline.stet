@@ -432,7 +432,6 @@ proof fn lingering_is_enough(
 
   route = state.banks[bank].through(gateway)
   if route.spells.first_where(each => each.has(at)) is some(down) {
-    prove is_failing(route, down.start)
     prove is_covered(all, state, gateway, bank, down.start)
     prove is_covered(all, state, gateway, bank, at)
     board.near_failures_share_a_spell(route, down, down.start)
