@@ -28,6 +28,8 @@ pub fn read_minutes(minutes: [Tally], usual: Level) -> List<Reading> {
   spec troubled = readings
   for last in 0..minutes.size {
     invariant readings.size == minutes.size and earliest <= last
+
+    // Pooling the good minutes leaves the failing ones as they were.
     invariant every at, reading in readings {
       if reading is :failing(_) or troubled[at] is :failing(_) { reading == troubled[at] }
     }
@@ -75,6 +77,7 @@ fn find_trouble(minutes: [Tally], usual: Level) -> List<Reading> {
 
   var readings = minutes.map(minute => unjudged(minute)), earliest: Size = 0
   for last in 0..minutes.size {
+    // A pool begins after the latest failing minute, so any run that reaches further back has one.
     invariant earliest <= last and (earliest == 0 or readings[earliest - 1] is :failing(_))
     invariant every at in 0..last {
       fails_alone(readings[at]) or not verdict.shows_trouble(minutes[at], usual)
@@ -91,6 +94,7 @@ fn find_trouble(minutes: [Tally], usual: Level) -> List<Reading> {
         reading is not :working(_) and is_backed(reading, done, minutes, usual)
       }
 
+      // A last minute that shows trouble by itself is marked, so it can't be pooled later.
       invariant earliest >= before
         and (at <= last or earliest == at or not verdict.shows_trouble(minutes[last], usual))
 
