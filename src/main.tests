@@ -290,6 +290,26 @@ test "a morning with each kind of incident" {
   })
 }
 
+test "a bank that goes on failing after its traffic is moved is the one to call" {
+  with_gateways(() => {
+    Peers.draw("058", "==XXX_____", "_____XXXXX")
+    run = run_command("")
+    expect run.exit_code == 1
+    expect run.stdout.contains("""
+      Call GTBank (058) (incident 1).
+      Connections at 10:00: 0 working, 2 not recovered, 0 unclear.
+
+      1. 09:52, OPEN: bank GTBank (058)
+         It failed through both gateways.
+         Through Alpha: 285 faults in 300 attempts (95.0%). Usually 5.0% (assumed).
+         Through Beta: 475 faults in 500 attempts (95.0%). Usually 5.0% (assumed).
+         Still failing as of 09:59.
+         No route is known to work.
+      """)
+    expect run.stdout.count("Call ") == 1
+  })
+}
+
 test "the usual level comes from the day before" {
   with_gateways(() => {
     Peers.add("alpha", "058", 1, `{"00":800,"91":200}`)
