@@ -40,6 +40,93 @@ test "a bank isn't blamed for two outages at different times" {
   expect incidents_in(["X=========== ======X====="]) == "a to 0 0..1, b to 0 6..7"
 }
 
+// Its traffic, busy or thin, is on one gateway at a time, with a pause at each move.
+test "a bank's outage is one incident, however its traffic is moved about" (seed: Int) {
+  var rng = random.new(seed)
+  start = rng.below(10)
+  var carrying = "=".repeat(start), idle = each("_", "=").repeat(start)
+  for move in 0..2 + rng.below(3) {
+    if move > 0 {
+      pause = "_".repeat(rng.below(30))
+      carrying += pause
+      idle += pause
+      swap(edit carrying, edit idle)
+    }
+
+    faults = if rng.chance(0.5) {
+      "X".repeat(1 + rng.below(40))
+    } else {
+      "x".repeat(5 + rng.below(20))
+    }
+
+    carrying += faults
+    idle += "_".repeat(faults.size)
+  }
+
+  expect incidents_in(["{carrying} {idle}"]) == "bank 0 {start}.."
+  expect incidents_in(["{idle}_____ {carrying}====="]) == "bank 0 {start}..{carrying.size}"
+}
+
+// Runs of busy minutes that work, fail or are pending, and longer ones of silence.
+fn busy_traffic(edit rng: random.Rng) -> Text {
+  var traffic = ""
+  while traffic.size < 120 {
+    (symbol, longest) = rng.choice([("=", 7), ("X", 8), ("X", 2), ("P", 3), ("_", 5), ("_", 45)])
+      else panic("there are kinds")
+    traffic += symbol.repeat(1 + rng.below(longest))
+  }
+
+  traffic[..120]
+}
+
+// A slow model of the owner's rule, for one bank whose minutes are each judged by themselves.
+fn bank_outages(a: Str, b: Str) -> List<Text> {
+  var outages = List<Text>(), at = 0
+  while at < a.size {
+    if not (follows(a, b, at) or follows(b, a, at)) {
+      at += 1
+      continue
+    }
+
+    start = List
+        .filled_by(at + 1, then => then)
+        .find_where(then => (a[then] == 'X' or b[then] == 'X') and not worked(a, b, then, at))
+      else panic("it failed")
+    while at < a.size and not recovers(a[at..]) and not recovers(b[at..]) { at += 1 }
+    outages.push(if at < a.size { "bank 0 {start}..{at}" } else { "bank 0 {start}.." })
+  }
+
+  outages
+}
+
+fn follows(one: Str, other: Str, at: Int) -> Bool {
+  one[at] == 'X' and any then in 0..at + 1 {
+    other[then] == 'X' and at - then <= 30 and not worked(one, other, then, at)
+  }
+}
+
+fn worked(a: Str, b: Str, first: Int, last: Int) -> Bool {
+  a[first..last + 1].has('=') or b[first..last + 1].has('=')
+}
+
+fn recovers(rest: Str) -> Bool {
+  rest[0] == '=' and not rest.first_bytes(10).has('X') and rest.first_bytes(10).count("=") >= 5
+}
+
+test "a bank's incidents are those of a slow model, and replace its connections'" (seed: Int) {
+  var rng = random.new(seed)
+  a = busy_traffic(edit rng)
+  b = busy_traffic(edit rng)
+  found = incidents_in(["{a} {b}"])
+  expect found.split_text(", ").filter(each => each.starts_with("bank")).join(", ")
+    == bank_outages(a, b).join(", ")
+
+  incidents = find_incidents(sketch.board_of(["{a} {b}"]))
+  for incident in incidents.filter(each => each.cause is :bank(_)) {
+    expect incidents.count(each => incident.spell.has(each.spell.start)) == 1
+  }
+}
+
 test "a stray fault doesn't pin a later outage through one gateway on the bank" {
   expect incidents_in(["X============ ,...xxxx====="]) == "a to 0 0..1, b to 0 0..8"
   expect incidents_in(["X=====_________ ,.._.-xxx======"]) == "a to 0 0..1, b to 0 0..9"
