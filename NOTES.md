@@ -2,6 +2,10 @@
 
 ## Open questions
 
+- **Should a connection that fails just ahead of its bank get its own incident?** One that failed
+  while the other route worked "keeps its own". But if it began at most five minutes before both
+  failed in the same minute, it never had one, and it's still taken as part of the bank's. Changing
+  that would add a second call to an outage that reaches the two gateways a minute apart.
 - **What do the real gateways' APIs look like?** SPEC.md doesn't say. The program expects both to
   serve the API in README.md, with the same bank codes. Please check the response codes in
   src/tally.stet against theirs. It mixes ISO 8583 and NIP, which may disagree on 06 and 08, and it
@@ -12,9 +16,6 @@
 - **Is traffic "thin" by a fixed count, or compared with usual?** For now it's fixed, so 20 successes
   in ten minutes end an outage, even on a connection that usually has 100 a minute. Asking for a share
   of the usual traffic would keep it open until the traffic is moved back.
-- **Should a bank be blamed if it fails through one gateway, and then through the other once its
-  traffic is moved there?** For now both have to fail in the same minute, so this is two connections'
-  incidents, each saying that it could be the bank. It could be blamed whenever both are down.
 - **Can a long outage become usual?** For now it can, once it fills over half of the history. After 16
   hours at 30% faults, a connection counts as working, and only a longer `--last` shows the incident.
   A week's history, or a lower ceiling than 25%, would make that rarer.
@@ -31,7 +32,8 @@
 
 ## Rules that must always hold
 
-1. A bank is blamed only when enough attempts through both gateways show trouble.
+1. A bank is blamed only when enough attempts through both gateways show trouble, at most 30 minutes
+   apart, with neither route seen working in between.
 2. Silence or thin traffic never counts as recovery.
 3. Each fetched attempt is counted once, as succeeded, failed or pending, even when its minute is
    later revised.
@@ -54,14 +56,18 @@
   over 25%, so a connection that's always far worse than that is always an incident.
 - An incident's figures leave out customer mistakes. The table of totals has them.
 - Faults aren't held against a bank if they came through a gateway that was down, or while its other
-  route worked.
+  route worked. Nor are those that a thin minute is pooled with across a working minute of either
+  route, unless the other route was failing as they came.
+- The 30 minutes run from one connection's failing minute to the other's, even if those were judged
+  in pools. A single working minute breaks the link, though it's no recovery.
 - A thin minute starts no incident if its pool only shows trouble because of another one's faults.
 - Both gateways can be blamed at once. Trouble in a switch that they share would look like that.
 - A bank has recovered when either route works. A gateway has when at least as many of its
   connections work as are still down. Connections that lag behind are listed under the incident.
 - A gateway's or a bank's incident also explains its connections' failures for up to five minutes on
   either side. It names those connections, and stays on the timeline while any of them is still
-  down. A connection that fails for longer gets its own incident.
+  down. A connection that fails for longer gets its own incident. So does one that failed while the
+  other route worked, if its bank was then blamed for failures in different minutes.
 - An incident doesn't explain a new failure on a connection that has worked more than five minutes
   after the cause was last seen failing.
 - A past incident's other route "worked" if it was never down, and was working for half of the time.

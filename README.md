@@ -59,7 +59,11 @@ A page can have up to 16 MiB, and a row up to 4,294,967,295 attempts.
 - **Working** is at most 5 points above usual, even if all pending fail. Anything else is unclear.
 - **Recovered** is five working minutes within ten, with no failing one among them.
 - **A gateway** is blamed when that takes fewer assumptions than blaming its banks one by one.
-  Otherwise it's **the bank** if both of its connections fail together, or else **the connection**.
+- **A bank** is blamed for other failures, when one of its connections is failing, the other was
+  failing in that minute or at most 30 minutes before, and neither had a working minute in between.
+  So it's still found after you move its traffic. Its incident begins with the earliest such failure
+  since either route last had a working minute, and ends when either recovers.
+- **A connection** is blamed for what's left, such as failing while the bank's other route worked.
 
 ## What's proved
 
@@ -74,9 +78,11 @@ don't rule out a panic, or running out of memory: 30 days of 60 banks take 450 M
 - **Connections.** Every bank that has a row in the period or the 24 hours before is judged, once.
   Its two connections hold its own minutes, one from each gateway, and each one's usual level is the
   median of its own history, with the ceiling and the fallback in NOTES.md.
-- **Blame.** A bank is blamed only if, in the incident's first minute, each of its two connections had
-  a fault and was failing on enough attempts, with nine or more of those faults in minutes when the
-  other wasn't working. A gateway is blamed only if two or more of its connections were failing.
+- **Blame.** A bank is blamed only if its two connections were failing at most 30 minutes apart, with
+  no working minute on either in between. Each had a fault in that minute and was failing on enough
+  attempts of its own, with nine or more of those faults in minutes when the other wasn't working. The
+  incident begins with such a failure, and no minute works from then until the bank is blamed. A
+  gateway is blamed only if two or more of its connections were failing.
 - **Recovery.** A connection is down from a failing minute until its first recovery, and at no other
   time. An incident ends only in a minute when its cause was working, as it was in five of the ten
   minutes from then. For a bank, that takes one working connection. For a gateway, it takes at least
@@ -111,6 +117,8 @@ A page's fields and ranges, as it's read, and the options and settings.
 - That the later of two rows with the same revision stands. That's only proved for adding one row.
 - Which of several possible causes is chosen, that an incident does end once it should, and that old
   ones are dropped.
+- That a bank is blamed whenever it should be, from its earliest failure, and never for faults through
+  a gateway that was down.
 - All that's printed, including whom to call, the banks' names, the warnings and the `INCOMPLETE` line.
 
 The tests use fake gateways, and never a real one.

@@ -124,6 +124,11 @@ pub fn Bank.through(self, gateway: Gateway) -> read Connection {
   }
 }
 
+// Either connection's minute is a working one, whether or not that makes a recovery.
+pub fn Bank.has_working_minute(self, at: Size) -> Bool {
+  @a.readings[at] is :working(_) or @b.readings[at] is :working(_)
+}
+
 pub data Board { size: Size, banks: List<Bank> }
   where every bank in banks { bank.a.minutes.size == size and bank.b.minutes.size == size }
 

@@ -47,9 +47,10 @@ test "whatever the traffic, the gateways' own rows bear the report out" (seed: I
   for incident in findings.incidents {
     last = incident.spell.last_failing
     if incident.cause is :bank(bank) {
+      // The two pools may be 30 minutes apart.
       for gateway in Gateway.all {
-        expect raw(feeds.of(gateway), bank, last - 9, last + 10, row => row.faults) >= 9
-        expect raw(feeds.of(gateway), bank, last - 9, last + 10, row => row.evidence()) >= 20
+        expect raw(feeds.of(gateway), bank, last - 39, last + 10, row => row.faults) >= 9
+        expect raw(feeds.of(gateway), bank, last - 39, last + 10, row => row.evidence()) >= 20
       }
     }
 

@@ -2,6 +2,7 @@
 // gateway explains, and then single connections on what's left.
 import ./blame { Census }
 import ./board { Bank, Board, Connection }
+import ./failover { Sign }
 import ./feed { Gateway }
 import ./spell { Spell }
 import ./verdict { Verdict }
@@ -171,30 +172,74 @@ fn bank_incidents(state: Board, bank: Size, gateways: [Incident]) -> List<Incide
   require bank < state.banks.size
   claim every incident in result { is_justified(incident, state) }
 
-  verdicts = List.filled_by(state.size, at => bank_verdict(state, bank, gateways, at))
+  signs = List.filled_by(state.size, at => sign_of(state, bank, gateways, at))
+  verdicts = List.filled_by(state.size, at => bank_verdict(state, bank, signs, at))
   proof recoveries_are_seen(:bank(bank), state, verdicts)
-  routes = state.banks[bank].a.spells + state.banks[bank].b.spells
-  spell.find_all(verdicts).map(found => Incident {
-    cause: :bank(bank),
-    spell: found,
-    reach: widened(found, routes),
-    sightings: found.failing_minutes(verdicts),
-  })
+  spell.find_all(verdicts).map(found => bank_incident(state, bank, signs, found))
 }
 
-// Failures through a gateway that's down say nothing about the bank. One working route clears it.
-fn bank_verdict(state: Board, bank: Size, gateways: [Incident], at: Size) -> Verdict {
+// `blamed` begins when the second route failed, and the incident is dated back to the first.
+fn bank_incident(state: Board, bank: Size, signs: [Sign], blamed: Spell) -> Incident {
+  proved require are_signs_of(signs, state, bank)
+  proved require blamed.start <= blamed.last_failing < state.size
+  proved require signs[blamed.start].has_failure() and not signs[blamed.start].works
+  claim result.cause == :bank(bank) and is_near(result.reach, result.spell)
+  claim result.spell == Spell { ..blamed, start: result.spell.start }
+  claim result.spell.start <= blamed.start
+  claim if is_seen_failing(:bank(bank), state, blamed.start) {
+    is_seen_to_begin(:bank(bank), state, result.spell.start)
+  }
+
+  dated = Spell { ..blamed, start: failover.first_failure(signs, blamed.start) }
+  var sightings = List<Size>()
+  for at in dated.start..=dated.last_failing {
+    if signs[at].has_failure() { sightings.push(at) }
+  }
+
+  reach = bank_reach(state.banks[bank], dated, blamed.start)
+  Incident { cause: :bank(bank), spell: dated, reach, sightings }
+}
+
+// A connection that failed while the other route worked keeps its own incident, unless it was just
+// a few minutes ahead of both failing together.
+fn bank_reach(routes: Bank, dated: Spell, blamed: Size) -> Spell {
+  claim is_near(result, dated)
+
+  reach = widened(dated, routes.a.spells + routes.b.spells)
+  failed_alone = any at in reach.start..dated.start {
+    (routes.a.is_failing(at) or routes.b.is_failing(at)) and routes.has_working_minute(at)
+  }
+
+  was_just_ahead =
+    routes.a.is_failing(blamed) and routes.b.is_failing(blamed) and reach.start >= blamed - max_lag
+  if failed_alone and not was_just_ahead { Spell { ..reach, start: dated.start } } else { reach }
+}
+
+// One working route clears the bank.
+fn bank_verdict(state: Board, bank: Size, signs: [Sign], at: Size) -> Verdict {
+  proved require are_signs_of(signs, state, bank)
+  claim if result == :failing { signs[at].has_failure() and not signs[at].works }
   claim if result == :failing { is_seen_failing(:bank(bank), state, at) }
   claim if result == :working { is_seen_working(:bank(bank), state, at) }
 
-  if Gateway.all.all(gateway => speaks_against_bank(state, gateway, bank, gateways, at)) {
-    return :failing
-  }
+  if failover.blames_bank(signs, at) { return :failing }
 
   routes = state.banks[bank]
   if routes.a.is_working(at) or routes.b.is_working(at) { :working } else { :unclear }
 }
 
+fn sign_of(state: Board, bank: Size, gateways: [Incident], at: Size) -> Sign {
+  require bank < state.banks.size and at < state.size
+  claim is_sign_of(result, state.banks[bank], at)
+
+  Sign {
+    fails_a: speaks_against_bank(state, :a, bank, gateways, at),
+    fails_b: speaks_against_bank(state, :b, bank, gateways, at),
+    works: state.banks[bank].has_working_minute(at),
+  }
+}
+
+// Failures through a gateway that's down say nothing about the bank.
 fn speaks_against_bank(
   state: Board,
   gateway: Gateway,
@@ -211,11 +256,13 @@ fn speaks_against_bank(
     )
   }
 
-  route = state.banks[bank].through(gateway)
-  other = state.banks[bank].through(feed.other(gateway))
+  routes = state.banks[bank]
+  route = routes.through(gateway)
+  other = routes.through(feed.other(gateway))
   prove if route.readings.get(at) is some(:failing(pool)) {
     range_list(pool.from, pool.to).sum(minute => {
-      if is_explained(gateways, state, gateway, bank, minute) or clears_bank(other, at, minute) {
+      if is_explained(gateways, state, gateway, bank, minute)
+          or is_cleared(routes, other, at, minute) {
         0
       } else {
         route.minutes[minute].faults
@@ -224,13 +271,15 @@ fn speaks_against_bank(
   }
 
   route.fails_apart_from(at, minute => {
-    is_explained(gateways, state, gateway, bank, minute) or clears_bank(other, at, minute)
+    is_explained(gateways, state, gateway, bank, minute) or is_cleared(routes, other, at, minute)
   })
 }
 
-// A bank wasn't down in a minute when this route to it worked, or had recovered since `at`.
-fn clears_bank(route: Connection, at: Size, minute: Size) -> Bool {
-  route.readings[minute] is :working(_) or (minute > at and not route.is_down(minute))
+// For a minute that's pooled with `at`. Unless the other route was failing in it too, its faults
+// say nothing about the bank at `at` if either route worked then, or in between.
+fn is_cleared(routes: Bank, other: Connection, at: Size, minute: Size) -> Bool {
+  not other.is_failing(minute)
+    and any between in min(at, minute)..max(at, minute) + 1 { routes.has_working_minute(between) }
 }
 
 fn connection_incidents(
@@ -299,13 +348,13 @@ fn widened(found: Spell, routes: [Spell]) -> Spell {
   Spell { ..found, start, recovered: latest }
 }
 
-// An incident begins in a minute when its cause was seen failing. It ends only in a minute when its
-// cause was seen working, as it was in five of the ten minutes from then.
+// An incident begins with a failure, and its cause was seen failing. It ends only in a minute when
+// its cause was seen working, as it was in five of the ten minutes from then.
 pub spec fn is_justified(incident: Incident, state: Board) -> Bool {
   incident.spell.last_failing < state.size
     and is_near(incident.reach, incident.spell)
     and incident.spell.has(incident.spell.last_failing)
-    and is_seen_failing(incident.cause, state, incident.spell.start)
+    and is_seen_to_begin(incident.cause, state, incident.spell.start)
     and is_seen_failing(incident.cause, state, incident.spell.last_failing)
     and if incident.spell.recovered is some(end) {
       is_seen_to_recover(incident.cause, state, end)
@@ -325,11 +374,48 @@ spec fn is_seen_failing(cause: Cause, state: Board, at: Int) -> Bool {
   match cause {
     :gateway(gateway) => state.banks.count(bank => is_failing(bank.through(gateway), at)) >= 2
     :bank(bank) => bank < state.banks.size
-      and is_failing_beside(state.banks[bank].a, state.banks[bank].b, at)
-      and is_failing_beside(state.banks[bank].b, state.banks[bank].a, at)
+      and any then in at - 30..at + 1 { fails_both_ways(state.banks[bank], then, at) }
     :connection(gateway, bank) =>
       bank < state.banks.size and is_failing(state.banks[bank].through(gateway), at)
   }
+}
+
+// One connection is failing at `then` and the other at `at`, and neither works in between.
+spec fn fails_both_ways(routes: Bank, then: Int, at: Int) -> Bool {
+  ((is_failing_beside(routes.a, routes.b, then) and is_failing_beside(routes.b, routes.a, at))
+      or (is_failing_beside(routes.b, routes.a, then)
+        and is_failing_beside(routes.a, routes.b, at)))
+    and neither_works(routes, then, at)
+}
+
+spec fn neither_works(routes: Bank, first: Int, last: Int) -> Bool {
+  every at in first..last + 1 { not has_working_minute(routes, at) }
+}
+
+spec fn has_working_minute(routes: Bank, at: Int) -> Bool {
+  routes.a.readings.get(at) is some(:working(_)) or routes.b.readings.get(at) is some(:working(_))
+}
+
+spec fn are_signs_of(signs: [Sign], state: Board, bank: Size) -> Bool {
+  bank < state.banks.size
+    and signs.size == state.size
+    and every at, sign in signs { is_sign_of(sign, state.banks[bank], at) }
+}
+
+spec fn is_sign_of(sign: Sign, routes: Bank, at: Int) -> Bool {
+  (not sign.fails_a or is_failing_beside(routes.a, routes.b, at))
+    and (not sign.fails_b or is_failing_beside(routes.b, routes.a, at))
+    and sign.works == has_working_minute(routes, at)
+}
+
+// A bank's incident may begin with one connection's failure, if nothing works until it's blamed.
+spec fn is_seen_to_begin(cause: Cause, state: Board, start: Int) -> Bool {
+  :bank(bank) = cause else return is_seen_failing(cause, state, start)
+  some(routes) = state.banks.get(bank) else return false
+  (is_failing_beside(routes.a, routes.b, start) or is_failing_beside(routes.b, routes.a, start))
+    and any blamed in start..state.size {
+      is_seen_failing(cause, state, blamed) and neither_works(routes, start, blamed)
+    }
 }
 
 spec fn is_seen_to_recover(cause: Cause, state: Board, end: Int) -> Bool {

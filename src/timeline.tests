@@ -40,6 +40,43 @@ test "a bank isn't blamed for two outages at different times" {
   expect incidents_in(["X=========== ======X====="]) == "a to 0 0..1, b to 0 6..7"
 }
 
+test "a failover links failures up to 30 minutes apart, unless a minute works in between" {
+  gap = "_".repeat(29)
+  expect incidents_in(["X{gap}_ _{gap}X"]) == "bank 0 0.."
+  expect incidents_in(["X{gap}__ _{gap}_X"]) == "a to 0 0.., b to 0 31.."
+  expect incidents_in([each("X=_ __X", "X__ _=X")]) == "a to 0 0.., b to 0 2.."
+
+  // Neither a trickle nor pending results make a working minute.
+  expect incidents_in(["X.P_ _P.X"]) == "bank 0 0.."
+}
+
+test "a bank's incident begins with the first failure since either route worked" {
+  gap = "_".repeat(40)
+  expect incidents_in(["X{gap}X_ _{gap}_X"]) == "bank 0 0.."
+  expect incidents_in(["XXXXXXXXXX ________XX"]) == "bank 0 0.."
+  expect incidents_in(["XXXXXX=XX_ _________X"]) == "a to 0 0.., bank 0 7.."
+  expect incidents_in(["XX=XX_ _____X"]) == "bank 0 3.."
+}
+
+test "a connection that failed while the other route worked keeps its incident after a failover" {
+  expect incidents_in(["XXX_ =__X"]) == "a to 0 0.., bank 0 1.."
+  expect incidents_in(["XXXXXXX =_____X"]) == "a to 0 0.., bank 0 1.."
+  expect incidents_in(["XXXXXX =____X"]) == "bank 0 1.."
+  expect incidents_in(["XXX_ ===X"]) == "a to 0 0.., b to 0 3.."
+}
+
+test "dating a bank's incident back doesn't undo the recovery before it" {
+  expect incidents_in(["X=====________X X______X_______"]) == "bank 0 0..1, bank 0 7.."
+}
+
+test "a thin pool doesn't link failures across a working minute" {
+  expect incidents_in(["___X=____ ,..._xxxx"]) == "b to 0 0.., a to 0 3.."
+  expect incidents_in(["xxxx_x__ ____=__X"]) == "a to 0 0.., b to 0 7.."
+
+  // Here each fault came while the other route was failing.
+  expect incidents_in(["X=X=X=X=X x_x_x_x_x"]) == "bank 0 0.."
+}
+
 // Its traffic, busy or thin, is on one gateway at a time, with a pause at each move.
 test "a bank's outage is one incident, however its traffic is moved about" (seed: Int) {
   var rng = random.new(seed)
@@ -217,6 +254,14 @@ test "failures through a gateway that's down aren't held against a bank" {
   rest = "XXXX======== ============"
   expect incidents_in(["XXXX======== =XX=========", rest, rest, rest])
     == "gateway a 0..4, b to 0 1..3"
+}
+
+test "failures through a gateway that was down neither blame a bank later, nor date its incident" {
+  rest = "XX============ =============="
+  expect incidents_in(["XX____________ __________XXXX", rest, rest, rest])
+    == "gateway a 0..2, b to 0 10.."
+  expect incidents_in(["XX__________XX __________XX__", rest, rest, rest])
+    == "gateway a 0..2, bank 0 10.."
 }
 
 test "a bank's outage goes on through a gateway's" {
