@@ -146,6 +146,18 @@ test "a gateway that can't be read is named, and the other is still counted" {
   })
 }
 
+test "a gateway that answers with no rows isn't good news" {
+  with_gateways(() => {
+    Peers.draw("058", "=====", "")
+    run = run_command("")
+    expect run.exit_code == 3 and totals(run, "Alpha") == "525 490 25 10 0"
+    expect run.stdout.contains(
+      "INCOMPLETE: couldn't read all of Beta's counts: it reported no attempts in this period, or in the day before\n"
+    )
+    expect run.stdout.count("INCOMPLETE") == 1 and not run.stdout.contains("Warning")
+  })
+}
+
 test "a page that makes no sense is refused" {
   row = `{"minute":"2027-03-01T08:00:00Z","bank":"058","revision":1,"outcomes":{"00":5}}`
   (good, bad) = each(

@@ -107,4 +107,17 @@ def check_failovers():
     check(moved + beta("14:30", {"91": 20}) + beta("14:31", None), ["14:20, OPEN: bank 058"], ["058"])
 
 
+def check_an_empty_gateway():
+    traffic = {row: outcomes for row, outcomes in usual_traffic().items() if row[0] == "alpha"}
+    result = run(traffic)
+    assert result.returncode == 3 and "Warning" not in result.stdout, result
+    assert re.search(r"^INCOMPLETE: .*Beta.*no attempts", result.stdout, re.MULTILINE), result.stdout
+    assert re.search(r"^Alpha +72,000 ", result.stdout, re.MULTILINE), result.stdout
+
+    result = run({**traffic, ("beta", "058", minute_at("19:00") - 24 * 60): {"00": 1}})
+    assert result.returncode == 0 and "INCOMPLETE" not in result.stdout, result
+    assert "Warning: Beta has reported no attempts after 2027-01-06 19:00." in result.stdout, result.stdout
+
+
 check_failovers()
+check_an_empty_gateway()
