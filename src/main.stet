@@ -10,6 +10,7 @@ import ./feed { Feed, Feeds }
 import ./fetch
 import ./period { Minute, Period }
 import ./report { Report }
+import ./tally { Tally }
 import ./usual
 
 // Works out whether failed payments belong to a gateway, a bank or one connection between them.
@@ -82,6 +83,11 @@ fn main() -> u8 {
       }
   }
 
+  // Nor does it ever exit with 0 or 1 unless both gateways reported attempts.
+  claim every Report.new(given, _, _) returned made {
+    result == 3 or (has_an_attempt(given.a, made.watched) and has_an_attempt(given.b, made.watched))
+  }
+
   options = cli.read<Options>("outage") catch e { return cli.report(e) }
   (history, span) = options.periods(Clock.now()) catch e { return cli.report(e) }
   (source_a, source_b) = fetch.configured_sources(options.timeout) catch e {
@@ -106,5 +112,11 @@ fn main() -> u8 {
 spec fn was_read(source: fetch.Source, spans: [Period], fetched: Feed) -> Bool {
   any fetch.Source.read(asked, asked_for, _) returned answer {
     identical(asked, source) and asked_for == spans and identical(answer, fetched)
+  }
+}
+
+spec fn has_an_attempt(fetched: Feed, watched: Period) -> Bool {
+  any slot, entry in fetched.ledger.entries {
+    watched.start <= slot.minute < watched.end and entry.tally != Tally {}
   }
 }

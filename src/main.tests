@@ -158,6 +158,37 @@ test "a gateway that answers with no rows isn't good news" {
   })
 }
 
+// Each row is sent for every call, whether it was asked for or not.
+test "it takes one attempt of any kind, in the period or the day before, to have read a gateway" {
+  (empty, other) = each(("alpha", "beta"), ("beta", "alpha"))
+  (minute, outcomes, exit_code) = each(
+    ("03-01T08:59", `{"00":1}`, 0),
+    ("03-01T06:00", `{"51":1}`, 0),
+    ("03-01T05:59", `{"91":1}`, 0),
+    ("02-28T06:00", `{"09":1}`, 0),
+    ("02-28T05:59", `{"00":1}`, 3),
+    ("03-01T09:00", `{"00":1}`, 3),
+    ("03-01T08:59", `{"00":0}`, 3),
+    ("03-01T08:59", `{}`, 3),
+  )
+  row =
+    "\{\"minute\":\"2027-{minute}:00Z\",\"bank\":\"058\",\"revision\":1,\"outcomes\":{outcomes}\}"
+  with_gateways(() => {
+    Peers.add(other, "058", 1, `{"00":5}`)
+    set_peer_behavior(empty, Behavior { body: "\{\"rows\":[{row}]\}" })
+    run = run_command("")
+    expect run.exit_code == exit_code and run.stdout.contains("INCOMPLETE") == (exit_code == 3)
+  })
+}
+
+test "attempts that were revised away don't count as having been reported" {
+  with_gateways(() => {
+    Peers.draw("058", "=", "=")
+    Peers.add("beta", "058", 1, `{}`, revision: 2)
+    expect run_command("").exit_code == 3
+  })
+}
+
 test "a page that makes no sense is refused" {
   row = `{"minute":"2027-03-01T08:00:00Z","bank":"058","revision":1,"outcomes":{"00":5}}`
   (good, bad) = each(
