@@ -25,8 +25,6 @@
 - **Should results that stay pending become an incident?** For now they only get a warning, and none
   if half or fewer are stuck. A route is also still said to work for four minutes after its last
   working minute, even if every attempt since is pending or a fault, unless those show trouble.
-- **Should a gateway that answers with no rows count as unread?** For now it gets a warning, and the
-  command can still exit with 0, so a script that only reads the exit code would miss it.
 - **Should the same URL for both gateways be refused?** For now it isn't, since the token may choose
   the gateway. If it's a slip, one gateway's word is enough to blame a bank.
 
@@ -41,12 +39,15 @@
 5. A connection that shows trouble is never left off the timeline.
 6. We're never told that a route works unless payments were seen to succeed on it.
 7. A gateway that couldn't be read never looks like good news.
+8. The exit code is never 0 unless both gateways reported attempts.
 
 ## Other rules
 
 - The minute that's still running is left out. `--until` can't be in the future.
 - Nothing is saved between runs. The 24 hours before the period are judged too, so an outage from
   then is shown unless it was seen to end. One that went silent before that needs a longer `--last`.
+- A gateway has reported attempts only if some are left in its latest revisions, for the period or the
+  24 hours before. Rows from other times don't count.
 - An unknown response code counts as a fault, and the report lists it.
 - Of two rows with the same minute, bank and revision, the one fetched later stands.
 - A call is tried up to three times. Each try may take a third of `--timeout`, or 10 seconds if that's

@@ -35,7 +35,8 @@ if you like `GATEWAY_A_NAME` and `GATEWAY_B_NAME`. Times are printed in West Afr
 
 It exits with 0 if it found no open trouble, 1 if an incident is open or a connection hasn't
 recovered, 2 for a bad option or setting, and 3 if a gateway couldn't be read in full. In that last
-case it still reports on what it got, under a line that says `INCOMPLETE`.
+case it still reports on what it got, under a line that says `INCOMPLETE`. A gateway with no attempts
+at all, in the period and the 24 hours before, counts as not read in full.
 
 ## What a gateway has to serve
 
@@ -101,9 +102,9 @@ don't rule out a panic, or running out of memory: 30 days of 60 banks take 450 M
   an open incident, or during one that's over. That a route which works is offered, that the report
   asks about the right one, and that it prints the answer, are only tested.
 - **The exit code.** A gateway counts as read in full only if every page came, from the first to one
-  with no `next`, for both the period and its history. A run that makes a report exits with 3 unless
-  both were. Otherwise it exits with 0 if every incident has ended and no connection is down, and with
-  1 if not.
+  with no `next`, for both the period and its history, and it has an attempt in one of those. A run
+  that makes a report exits with 3 unless both were. Otherwise it exits with 0 if every incident has
+  ended and no connection is down, and with 1 if not.
 
 ## What's checked as it runs
 

@@ -25,6 +25,7 @@ pub fn warnings(
   lines
 }
 
+// A gateway with no attempts at all gets no warning, since it counts as not read in full.
 fn silence(state: Board, gateway: Gateway, watched: Period) -> Text? {
   for at in reverse 0..state.size {
     if state.banks.any(bank => bank.through(gateway).minutes[at].attempts() > 0) {
@@ -33,7 +34,7 @@ fn silence(state: Board, gateway: Gateway, watched: Period) -> Text? {
     }
   }
 
-  "has reported no attempts in this period, or in the day before."
+  none
 }
 
 // Looks for the minutes, past their grace, in which most of a connection's results are pending.

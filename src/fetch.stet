@@ -40,8 +40,11 @@ pub fn Source.read(self, spans: [Period], time_limit: Duration) -> Feed {
   // Each minute that's counted has the attempts of just one fetched row.
   claim every slot, entry in result.ledger.entries { was_fetched(slot, entry) }
 
-  // There's a problem unless every period was read to its end, and only if a call went wrong.
-  claim (result.problem is none) == (Source.read_pages never failed)
+  // There's a problem unless every period was read to its end, and only if a call went wrong or
+  // there were no attempts.
+  claim (result.problem is none)
+    == (Source.read_pages never failed
+      and any span in spans { result.ledger.has_an_attempt_in(span) })
   claim if result.problem is none {
     every span in spans { Source.read_pages(span: span) returned _ }
   }
@@ -56,6 +59,11 @@ pub fn Source.read(self, spans: [Period], time_limit: Duration) -> Feed {
       }
     }
   })
+
+  // The wrong account's token may well get empty lists, and not an error.
+  if fetched.problem is none and not spans.any(span => fetched.ledger.has_attempts(span)) {
+    fetched.problem = "it reported no attempts in this period, or in the day before"
+  }
 
   fetched
 }

@@ -56,6 +56,12 @@ pub fn Ledger.banks(self, span: Period) -> Set<Text> {
   banks
 }
 
+pub fn Ledger.has_attempts(self, span: Period) -> Bool {
+  claim result == @has_an_attempt_in(span)
+
+  @entries.any((slot, entry) => span.has(slot.minute) and entry.tally.attempts() > 0)
+}
+
 pub fn Ledger.total(self, span: Period) -> Tally {
   // Each attempt in the period is counted once, and under its own outcome.
   claim result.attempts() == @entries.entry_list().sum(each => {
@@ -76,4 +82,10 @@ pub spec fn Ledger.count_of(self, span: Period, outcome: Outcome) -> Int {
   @entries.entry_list().sum(each => {
     if span.has(each.key.minute) { each.value.tally.under(outcome) } else { 0 }
   })
+}
+
+pub spec fn Ledger.has_an_attempt_in(self, span: Period) -> Bool {
+  any slot, entry in @entries {
+    span.start <= slot.minute < span.end and entry.tally != Tally {}
+  }
 }

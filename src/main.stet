@@ -10,7 +10,6 @@ import ./feed { Feed, Feeds }
 import ./fetch
 import ./period { Minute, Period }
 import ./report { Report }
-import ./tally { Tally }
 import ./usual
 
 // Works out whether failed payments belong to a gateway, a bank or one connection between them.
@@ -85,7 +84,9 @@ fn main() -> u8 {
 
   // Nor does it ever exit with 0 or 1 unless both gateways reported attempts.
   claim every Report.new(given, _, _) returned made {
-    result == 3 or (has_an_attempt(given.a, made.watched) and has_an_attempt(given.b, made.watched))
+    result == 3
+      or (given.a.ledger.has_an_attempt_in(made.watched)
+        and given.b.ledger.has_an_attempt_in(made.watched))
   }
 
   options = cli.read<Options>("outage") catch e { return cli.report(e) }
@@ -103,6 +104,12 @@ fn main() -> u8 {
     )
   }
 
+  prove a.problem is not none
+    or a.ledger.has_an_attempt_in(span)
+    or a.ledger.has_an_attempt_in(history)
+  prove b.problem is not none
+    or b.ledger.has_an_attempt_in(span)
+    or b.ledger.has_an_attempt_in(history)
   feeds = Feeds { a, b }
   findings = Report(feeds, history, span)
   for line in findings.text().lines() { Console.print(line) }
@@ -112,11 +119,5 @@ fn main() -> u8 {
 spec fn was_read(source: fetch.Source, spans: [Period], fetched: Feed) -> Bool {
   any fetch.Source.read(asked, asked_for, _) returned answer {
     identical(asked, source) and asked_for == spans and identical(answer, fetched)
-  }
-}
-
-spec fn has_an_attempt(fetched: Feed, watched: Period) -> Bool {
-  any slot, entry in fetched.ledger.entries {
-    watched.start <= slot.minute < watched.end and entry.tally != Tally {}
   }
 }

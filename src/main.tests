@@ -76,6 +76,9 @@ fn Gateways.draw(edit self, bank: Str, alpha: Str, beta: Str) {
   }
 }
 
+// Gives a gateway one attempt, 20 hours ago and to another bank, so that it isn't empty.
+fn Gateways.add_old_attempt(edit self, gateway: Str) { @add(gateway, "999", 20 * 60, `{"00":1}`) }
+
 with Peers = Gateways {}
 
 fn with_gateways(scene: fn()) {
@@ -142,6 +145,7 @@ test "a gateway that can't be read is named, and the other is still counted" {
     run = run_command("")
     expect run.exit_code == 3 and totals(run, "Beta") == "5 5 0 0 0"
     expect run.stdout.contains("INCOMPLETE: couldn't read all of Alpha's counts")
+    expect not run.stdout.contains("it reported no attempts")
     expect not (run.stdout + run.stderr).contains("-token")
   })
 }
@@ -203,11 +207,13 @@ test "a page that makes no sense is refused" {
     ("}}", "}"),
   )
   with_gateways(() => {
+    Peers.add_old_attempt("alpha")
     set_peer_behavior("beta", Behavior { body: "\{\"rows\":[{row}]\}" })
     expect run_command("").exit_code == 0
     set_peer_behavior("beta", Behavior { body: "\{\"rows\":[{row.replace(good, bad)}]\}" })
     run = run_command("")
     expect run.exit_code == 3 and totals(run, "Beta") == "0 0 0 0 0"
+    expect not run.stdout.contains("it reported no attempts")
   })
 }
 
@@ -242,6 +248,7 @@ test "rows that weren't asked for, or are sent for both periods, aren't counted 
   })
 
   with_gateways(() => {
+    Peers.add_old_attempt("alpha")
     set_peer_behavior("beta", Behavior { body: "\{\"rows\":[{rows.join(",")}],\"next\":\"\"\}" })
     run = run_command("--last 10m")
     expect run.exit_code == 0 and totals(run, "Beta") == "10 10 0 0 0"
@@ -278,6 +285,8 @@ test "whatever the time limit, a slow call is waited for and a stalled one is tr
   (limit, patience) = each((15s, 10s), (1m, 20s), (5m, 100s), (30m, 10m))
   (delay, calls) = each((patience - 1s, 2), (patience + 1s, 3))
   with_gateways(() => {
+    Peers.add_old_attempt("alpha")
+    Peers.add_old_attempt("beta")
     Peers.answer_call(1, FakeResponse { body: `{"rows":[]}`, delay_ms: delay.ms() })
     expect run_command("--timeout {limit}").exit_code == 0 and Peers.alpha_calls == calls
   })
@@ -355,6 +364,7 @@ test "a bank that goes on failing after its traffic is moved is the one to call"
 
 test "the usual level comes from the day before" {
   with_gateways(() => {
+    Peers.add_old_attempt("beta")
     Peers.add("alpha", "058", 1, `{"00":800,"91":200}`)
     expect run_command("").stdout.contains("(20.0%). Usually 5.0% (assumed).")
 
@@ -503,6 +513,7 @@ test "a past outage's other route isn't said to have worked if it was silent or 
     ("====X==========", "No route: Beta also had trouble with GTBank (058)."),
   )
   with_gateways(() => {
+    Peers.add_old_attempt("beta")
     Peers.draw("058", "XXX____========", beta)
     run = run_command("")
     expect run.exit_code == 0 and not run.stdout.contains("Route:")
@@ -559,6 +570,7 @@ test "a gateway is still failing if the one bank that was left on it is" {
 
 test "a connection that has been down all day is still an incident" {
   with_gateways(() => {
+    Peers.add_old_attempt("beta")
     for hours in 0..27 { Peers.add("alpha", "058", hours * 60 + 1, `{"91":50}`) }
     run = run_command("")
     expect run.exit_code == 1 and run.stdout.contains("(100.0%). Usually over 25.0%.")
@@ -600,7 +612,8 @@ test "a gateway that has gone quiet is pointed out" {
     run = run_command("")
     expect run.stdout.contains("Warning: Alpha has reported no attempts after 09:54.")
     expect run.stdout.count("Warning") == 1
-    expect run_command("--until 2027-03-01T08:00:00Z").stdout.count("no attempts in this period")
+    expect run_command("--until 2027-03-01T08:00:00Z").stdout
+        .count("counts: it reported no attempts")
       == 2
   })
 }
@@ -653,6 +666,7 @@ test "the gateways' names and the time limit have defaults" {
     "GATEWAY_B_TOKEN=beta-token",
   ]
   scenarios.run(main, autostart: false, settings: variables, () => {
+    Peers.add_old_attempt("alpha")
     for minutes_ago in 1..40 { Peers.add("beta", "058", minutes_ago, `{"00":1}`) }
     set_peer("beta", :slow(4s))
     run = run_command("")
