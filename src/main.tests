@@ -703,3 +703,17 @@ test "a bad option or setting exits with 2 before any call" {
     expect run.exit_code == 2 and run.stdout == "" and since.outgoing_calls("GET").is_empty()
   })
 }
+
+test "one gateway's URL and token in both settings are refused" {
+  url = peer_address("alpha") + each("", "/")
+  with_gateways(() => {
+    Peers.draw("058", "==XXX", "=====")
+    since = checkpoint()
+    run = run_command("GATEWAY_B_URL={url} GATEWAY_B_TOKEN=alpha-token")
+    expect run.exit_code == 2 and run.stdout == "" and since.outgoing_calls("GET").is_empty()
+    expect ["A_URL", "B_URL", "A_TOKEN", "B_TOKEN"].all(
+      name => run.stderr.contains("GATEWAY_{name}")
+    )
+    expect not run.stderr.contains("alpha-token")
+  })
+}
