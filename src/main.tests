@@ -19,13 +19,16 @@ shared type Gateways {
   page_size: Int = 2,
   alpha_calls: Int = 0,
   alpha_script: Map<Int, FakeResponse> = Map(),
+  has_many_accounts: Bool = false,  // so it takes any token, under any path
 }
 
 Gateways is Peers {
   fn respond(edit self, request: PeerRequest) -> FakeResponse {
     // A gateway never gets the other's token.
-    expect request.header("authorization") == "Bearer {request.peer}-token"
-    expect request.route == ["GET", "outcomes"]
+    if not @has_many_accounts {
+      expect request.header("authorization") == "Bearer {request.peer}-token"
+      expect request.route == ["GET", "outcomes"]
+    }
 
     if request.peer == "alpha" {
       @alpha_calls += 1
@@ -45,6 +48,8 @@ Gateways is Peers {
     }
   }
 }
+
+fn Gateways.serve_many_accounts(edit self) { @has_many_accounts = true }
 
 fn Gateways.answer_call(edit self, number: Int, response: FakeResponse) {
   @alpha_script[number] = response
@@ -715,5 +720,34 @@ test "one gateway's URL and token in both settings are refused" {
       name => run.stderr.contains("GATEWAY_{name}")
     )
     expect not run.stderr.contains("alpha-token")
+  })
+}
+
+test "settings are refused just when their URLs and their tokens both match" {
+  (path_a, path_b, is_same_url) = each(
+    ("", "", true),
+    ("//", "", true),
+    ("/api", "/api/", true),
+    ("/api/", "/api///", true),
+    ("/api", "", false),
+    ("/api", "/API", false),
+    ("/api/a", "/api/b/", false),
+  )
+  token_b = each("secret", "Secret", "secret/", "secre")
+  url = peer_address("alpha")
+  with_gateways(() => {
+    Peers.serve_many_accounts()
+    Peers.add("alpha", "058", 1, `{"00":5}`)
+    since = checkpoint()
+    run = run_command(
+      "GATEWAY_A_URL={url}{path_a} GATEWAY_A_TOKEN=secret GATEWAY_B_URL={url}{path_b} GATEWAY_B_TOKEN={token_b}"
+    )
+    expect not (run.stdout + run.stderr).contains("ecre")
+    if is_same_url and token_b == "secret" {
+      expect run.exit_code == 2 and run.stdout == "" and since.outgoing_calls("GET").is_empty()
+    } else {
+      expect run.exit_code == 0 and since.outgoing_calls("GET").size == 4
+      expect totals(run, "Alpha") == "5 5 0 0 0" and totals(run, "Beta") == "5 5 0 0 0"
+    }
   })
 }
