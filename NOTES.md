@@ -25,8 +25,6 @@
 - **Should results that stay pending become an incident?** For now they only get a warning, and none
   if half or fewer are stuck. A route is also still said to work for four minutes after its last
   working minute, even if every attempt since is pending or a fault, unless those show trouble.
-- **Should the same URL for both gateways be refused?** For now it isn't, since the token may choose
-  the gateway. If it's a slip, one gateway's word is enough to blame a bank.
 
 ## Rules that must always hold
 

@@ -27,6 +27,10 @@ Part of what the demo prints:
 For real gateways, set `GATEWAY_A_URL`, `GATEWAY_A_TOKEN`, `GATEWAY_B_URL` and `GATEWAY_B_TOKEN`, and
 if you like `GATEWAY_A_NAME` and `GATEWAY_B_NAME`. Times are printed in West Africa Time.
 
+The settings are refused if the two URLs are the same, apart from trailing slashes, and so are the two
+tokens. Two different addresses for one gateway can't be detected, and nor can two tokens for it. Its
+word alone would then be enough to blame a bank.
+
 | Option | Default | Meaning |
 |-|-|-|
 | `--last 45m` | 3h | How far back to look |
@@ -112,7 +116,7 @@ A page's fields and ranges, as it's read, and the options and settings.
 
 ## What's only tested
 
-- That good options and settings are accepted.
+- That good options and settings are accepted, and that one gateway's, given twice, are refused.
 - The requests' URLs and tokens, reading JSON, retries and the time limit.
 - The table of response codes, which the proofs take on trust.
 - That the later of two rows with the same revision stands. That's only proved for adding one row.

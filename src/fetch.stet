@@ -1,5 +1,6 @@
 // Asks the gateways for their counts. This is the only module that uses the network.
 import error
+import settings
 import tasks
 import time
 import web
@@ -15,10 +16,31 @@ pub type Source { name: Text, api: web.Client }
 pub fn configured_sources(time_limit: Duration) -> (Source, Source) {
   a = web.from_env(url: "GATEWAY_A_URL", bearer: "GATEWAY_A_TOKEN")
   b = web.from_env(url: "GATEWAY_B_URL", bearer: "GATEWAY_B_TOKEN")
+
+  // Reading one gateway twice would let its word alone blame a bank.
+  url_a = settings.url("GATEWAY_A_URL") else panic("from_env has read it")
+  url_b = settings.url("GATEWAY_B_URL") else panic("from_env has read it")
+  if without_trailing_slashes(url_a) == without_trailing_slashes(url_b) and have_one_token(a, b) {
+    fail error.other(
+      "GATEWAY_A_URL and GATEWAY_A_TOKEN are the same as GATEWAY_B_URL and GATEWAY_B_TOKEN, so one gateway would be read twice"
+    )
+  }
+
   (
     Source.new(name_or(Env.get("GATEWAY_A_NAME") else "", "Gateway A"), a, time_limit),
     Source.new(name_or(Env.get("GATEWAY_B_NAME") else "", "Gateway B"), b, time_limit),
   )
+}
+
+fn without_trailing_slashes(url: Str) -> Str {
+  var rest = url
+  while rest.strip_suffix("/") is some(shorter) { rest = shorter }
+  rest
+}
+
+// A token can only be compared by way of this opt-out. Nothing but the answer leaves here.
+fn have_one_token(a: web.Client, b: web.Client) -> Bool {
+  a.auth is some(auth_a) and b.auth is some(auth_b) and auth_a.any_secrets() == auth_b.any_secrets()
 }
 
 fn name_or(name: Str, fallback: Str) -> Text {

@@ -119,5 +119,15 @@ def check_an_empty_gateway():
     assert "Warning: Beta has reported no attempts after 2027-01-06 19:00." in result.stdout, result.stdout
 
 
+def check_a_doubled_gateway():
+    served, calls = gateways.Gateways(), []
+    served.page = calls.append
+    doubled = 'GATEWAY_B_URL=$GATEWAY_A_URL/ GATEWAY_B_TOKEN=$GATEWAY_A_TOKEN "$PROGRAM"'
+    result = served.run(["sh", "-c", doubled], capture_output=True, text=True)
+    assert (result.returncode, result.stdout, calls) == (2, "", []), result
+    assert "GATEWAY_B_TOKEN" in result.stderr and "placeholder" not in result.stderr, result
+
+
 check_failovers()
 check_an_empty_gateway()
+check_a_doubled_gateway()
