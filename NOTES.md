@@ -6,25 +6,6 @@
   while the other route worked "keeps its own". But if it began at most five minutes before both
   failed in the same minute, it never had one, and it's still taken as part of the bank's. Changing
   that would add a second call to an outage that reaches the two gateways a minute apart.
-- **What do the real gateways' APIs look like?** SPEC.md doesn't say. The program expects both to
-  serve the API in README.md, with the same bank codes. Please check the response codes in
-  src/tally.stet against theirs. It mixes ISO 8583 and NIP, which may disagree on 06 and 08, and it
-  lacks 01 and 05, which therefore count as faults.
-- **How many attempts are "enough", and how bad is "trouble"?** SPEC.md gives no numbers. Ours
-  haven't been tried on real traffic. With them, a connection that has under two attempts a minute is
-  never judged. A gateway that loses a quarter of its payments is sometimes shown as several connections.
-- **Is traffic "thin" by a fixed count, or compared with usual?** For now it's fixed, so 20 successes
-  in ten minutes end an outage, even on a connection that usually has 100 a minute. Asking for a share
-  of the usual traffic would keep it open until the traffic is moved back.
-- **Can a long outage become usual?** For now it can, once it fills over half of the history. After 16
-  hours at 30% faults, a connection counts as working, and only a longer `--last` shows the incident.
-  A week's history, or a lower ceiling than 25%, would make that rarer.
-- **Should an outage be remembered between runs?** For now one that ended in silence is forgotten once
-  it's older than the history, which is 27 hours by default. The command can then exit with 0, though
-  no recovery was seen. Keeping rule 2 for longer would take a saved file.
-- **Should results that stay pending become an incident?** For now they only get a warning, and none
-  if half or fewer are stuck. A route is also still said to work for four minutes after its last
-  working minute, even if every attempt since is pending or a fault, unless those show trouble.
 
 ## Rules that must always hold
 
@@ -42,8 +23,8 @@
 ## Other rules
 
 - The minute that's still running is left out. `--until` can't be in the future.
-- Nothing is saved between runs. The 24 hours before the period are judged too, so an outage from
-  then is shown unless it was seen to end. One that went silent before that needs a longer `--last`.
+- The 24 hours before the period are judged too, so an outage from then is shown unless it was seen
+  to end.
 - A gateway has reported attempts only if some are left in its latest revisions, for the period or the
   24 hours before. Rows from other times don't count.
 - An unknown response code counts as a fault, and the report lists it.

@@ -70,6 +70,22 @@ A page can have up to 16 MiB, and a row up to 4,294,967,295 attempts.
   since either route last had a working minute, and ends when either recovers.
 - **A connection** is blamed for what's left, such as failing while the bank's other route worked.
 
+## Its limits
+
+- **Check the response codes** in src/tally.stet against your gateways' own. The table mixes ISO 8583
+  and NIP, which may disagree on 06 and 08. A code that it lacks, such as 01 or 05, counts as a fault.
+- **The thresholds are fixed,** and haven't been tried on real traffic. A connection with under two
+  attempts a minute is never judged, and a gateway that loses only a quarter of its payments is
+  sometimes shown as several connections.
+- **"Enough" is a fixed count,** so that a small trial of traffic can show that a route is back. 20
+  successes in ten minutes can end an outage, however busy the connection usually is.
+- **Nothing is saved between runs.** An outage that went silent before the history, which begins 27
+  hours back by default, is forgotten, and the command can exit with 0. One that fills over half of the
+  history can look usual, as 16 hours at 30% faults do. Both need a longer `--last`.
+- **Results that stay pending** are never an incident, and don't change the exit code. They get a
+  warning, but only if over half are stuck. A route is still said to work for four minutes after its
+  last working minute, even if every attempt since is pending.
+
 ## What's proved
 
 The proofs run from the pages that the HTTP client returns to the report's list of incidents and
