@@ -2,10 +2,11 @@
 
 ## Open questions
 
-- **Should a connection that fails just ahead of its bank get its own incident?** One that failed
-  while the other route worked "keeps its own". But if it began at most five minutes before both
-  failed in the same minute, it never had one, and it's still taken as part of the bank's. Changing
-  that would add a second call to an outage that reaches the two gateways a minute apart.
+- **Should a connection that's just ahead of its bank, or just behind, get its own incident?** One that
+  failed while the other route worked "keeps its own". But it's still taken as part of the bank's if it
+  began at most five minutes before both failed in the same minute, or recovered at most five minutes
+  after the bank. Changing that would add a second call to an outage that reaches the two gateways a
+  minute apart.
 
 ## Rules that must always hold
 
@@ -46,8 +47,8 @@
   connections work as are still down. Connections that lag behind are listed under the incident.
 - A gateway's or a bank's incident also explains its connections' failures for up to five minutes on
   either side. It names those connections, and stays on the timeline while any of them is still
-  down. A connection that fails for longer gets its own incident. So does one that failed while the
-  other route worked, if its bank was then blamed for failures in different minutes.
+  down. A connection that fails for longer gets its own incident. So does one that began to fail
+  while the other route worked, if its bank was then blamed for failures in different minutes.
 - An incident doesn't explain a new failure on a connection that has worked more than five minutes
   after the cause was last seen failing.
 - A past incident's other route "worked" if it was never down, and was working for half of the time.

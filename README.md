@@ -100,7 +100,7 @@ don't rule out a panic, or running out of memory: 30 days of 60 banks take 450 M
   Its two connections hold its own minutes, one from each gateway, and each one's usual level is the
   median of its own history, with the ceiling and the fallback in NOTES.md.
 - **Blame.** A bank is blamed only if its two connections were failing at most 30 minutes apart, with
-  no working minute on either in between. Each had a fault in that minute and was failing on enough
+  no working minute on either in between. Each had a fault in its minute and was failing on enough
   attempts of its own, with nine or more of those faults in minutes when the other wasn't working. The
   incident begins with such a failure, and no minute works from then until the bank is blamed. A
   gateway is blamed only if two or more of its connections were failing.
