@@ -40,7 +40,8 @@
   route worked. Nor are those that a thin minute is pooled with across a working minute of either
   route, unless the other route was failing as they came.
 - The 30 minutes run from one connection's failing minute to the other's, even if those were judged
-  in pools. A single working minute breaks the link, though it's no recovery.
+  in pools. A thin connection's last few faults aren't failing minutes unless they fill a pool. A
+  single working minute breaks the link, though it's no recovery.
 - A thin minute starts no incident if its pool only shows trouble because of another one's faults.
 - Both gateways can be blamed at once. Trouble in a switch that they share would look like that.
 - A bank has recovered when either route works. A gateway has when at least as many of its

@@ -77,14 +77,21 @@ test "a thin pool doesn't link failures across a working minute" {
   expect incidents_in(["X=X=X=X=X x_x_x_x_x"]) == "bank 0 0.."
 }
 
-// Its traffic, busy or thin, is on one gateway at a time, with a pause at each move.
+test "the 30 minutes run from a thin route's last failing minute, and not from its last fault" {
+  gap = "_".repeat(25)
+  expect incidents_in(["xxxxxxxxx{gap}_ _________{gap}X"]) == "bank 0 0.."
+  expect incidents_in(["xxxxxxxxx{gap}__ _________{gap}_X"]) == "a to 0 0.., b to 0 35.."
+}
+
+// Its traffic, busy or thin, is on one gateway at a time, with a pause at each move. Thin minutes
+// at the end of a run that don't fill a pool aren't failing, so they're part of the pause.
 test "a bank's outage is one incident, however its traffic is moved about" (seed: Int) {
   var rng = random.new(seed)
   start = rng.below(10)
-  var carrying = "=".repeat(start), idle = each("_", "=").repeat(start)
+  var carrying = "=".repeat(start), idle = each("_", "=").repeat(start), unpooled = 0
   for move in 0..2 + rng.below(3) {
     if move > 0 {
-      pause = "_".repeat(rng.below(30))
+      pause = "_".repeat(rng.below(30 - unpooled))
       carrying += pause
       idle += pause
       swap(edit carrying, edit idle)
@@ -96,6 +103,7 @@ test "a bank's outage is one incident, however its traffic is moved about" (seed
       "x".repeat(5 + rng.below(20))
     }
 
+    unpooled = if faults.starts_with("x") { faults.size % 5 } else { 0 }
     carrying += faults
     idle += "_".repeat(faults.size)
   }
