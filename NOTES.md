@@ -2,11 +2,10 @@
 
 ## Open questions
 
-- **Should a connection that's just ahead of its bank, or just behind, get its own incident?** One that
-  failed while the other route worked "keeps its own". But it's still taken as part of the bank's if it
-  began at most five minutes before both failed in the same minute, or recovered at most five minutes
-  after the bank. Changing that would add a second call to an outage that reaches the two gateways a
-  minute apart.
+- **Should an incident that's all stuck results be worded differently?** Its figures never show a stuck
+  payment as failed, but the lines about its cause are those for faults, as in "It failed through both
+  gateways." And since the newest minutes are still waiting, a hang that's going on reads "Last seen
+  failing at 14:54", and not "Still failing".
 
 ## Rules that must always hold
 
@@ -14,12 +13,15 @@
    apart, with neither route seen working in between.
 2. Silence or thin traffic never counts as recovery.
 3. Each fetched attempt is counted once, as succeeded, failed or pending, even when its minute is
-   later revised.
-4. Nobody is blamed for customers' mistakes, or for results that are still pending.
+   later revised. Each pending one is counted as either waiting or stuck.
+4. Nobody is blamed for customers' mistakes, or for results that are still waiting.
 5. A connection that shows trouble is never left off the timeline.
 6. We're never told that a route works unless payments were seen to succeed on it.
 7. A gateway that couldn't be read never looks like good news.
 8. The exit code is never 0 unless both gateways reported attempts.
+9. A stuck result is never better news than a fault. Revising it to a fault changes no incident's
+   cause or times, no route and no exit code.
+10. A stuck payment is never shown as failed.
 
 ## Other rules
 
@@ -33,9 +35,15 @@
 - A call is tried up to three times. Each try may take a third of `--timeout`, or 10 seconds if that's
   more. A bad row spoils its page and ends that gateway's reading, but the pages before it are kept.
   The period is fetched before its history.
-- The usual level needs three hours with 20 settled attempts each, or else 5% is assumed. It's never
-  over 25%, so a connection that's always far worse than that is always an incident.
+- A pending result is stuck if its minute ended at least its gateway's limit before the period's end,
+  in the history too. Wherever a rule below judges faults, stuck results count with them.
+- A limit that's only spaces is unset. If `--stuck-after` is given twice, the last one stands, and both
+  have to be valid.
+- The usual level needs three hours with 20 successes, faults and stuck results each, or else 5% is
+  assumed. It's never over 25%, so a connection that's always far worse than that is always an incident.
 - An incident's figures leave out customer mistakes. The table of totals has them.
+- An open incident ends by saying not to resend the pending results in its figures, if there are any.
+  A gateway's figures have all of its banks.
 - Faults aren't held against a bank if they came through a gateway that was down, or while its other
   route worked. Nor are those that a thin minute is pooled with across a working minute of either
   route, unless the other route was failing as they came.
@@ -53,6 +61,10 @@
 - An incident doesn't explain a new failure on a connection that has worked more than five minutes
   after the cause was last seen failing.
 - A past incident's other route "worked" if it was never down, and was working for half of the time.
-- There's a warning if a gateway has no attempts in the last five minutes, or if a connection has 20
-  or more results pending in older minutes that are mostly pending. That looks at the period, or the
-  last 15 minutes if that's longer. Warnings don't change the exit code.
+- A route isn't offered, or counted as working, if 20 or more of its attempts since its last working
+  minute are waiting, and that's over half. That leaves out mistakes and the period's last minute. It
+  changes no incident's cause, but a connection's incident then says that it could be the bank.
+- There's a warning if a gateway has no attempts in the last five minutes, whatever its limit.
+- There's one if a connection has 20 or more stuck results in minutes that are mostly stuck, and in
+  which it wasn't down. That looks at the period, or at the gateway's limit and ten minutes more if
+  that's longer. Warnings don't change the exit code.
