@@ -52,14 +52,14 @@ pub spec fn verdicts_of(readings: [Reading]) -> [Verdict] {
 
 pub fn Connection.is_failing(self, at: Size) -> Bool { @readings[at] is :failing(_) }
 
-// This minute is failing, and would be even if its pool's faults in the excused minutes had been
+// This minute is failing, and would be even if its pool's strikes in the excused minutes had been
 // successes. So a stray fault can't take the blame for an outage that it was pooled with.
 pub fn Connection.fails_apart_from(self, at: Size, is_excused: fn(Size) -> Bool) -> Bool {
   require at < @minutes.size
   claim if result {
     @readings[at] is :failing(pool)
       and range_list(pool.from, pool.to)
-          .sum(minute => if is_excused(minute) { 0 } else { @minutes[minute].faults })
+          .sum(minute => if is_excused(minute) { 0 } else { @minutes[minute].strikes() })
         >= 9
   }
 
@@ -70,18 +70,21 @@ pub fn Connection.fails_apart_from(self, at: Size, is_excused: fn(Size) -> Bool)
   :failing(pool) = @readings[at] else return false
   if is_excused(at) { return false }
 
-  var faults: Size = 0
+  var strikes: Size = 0
   for minute in pool.from..pool.to {
-    invariant faults == range_list(pool.from, minute)
-      .sum(done => if is_excused(done) { 0 } else { @minutes[done].faults })
-    invariant faults == @minutes[pool.from..minute].sum(done => done.faults)
+    invariant strikes == range_list(pool.from, minute)
+      .sum(done => if is_excused(done) { 0 } else { @minutes[done].strikes() })
+    invariant strikes
+        == @minutes[pool.from..minute].sum(done => done.faults)
+          + @minutes[pool.from..minute].sum(done => done.stuck)
       or any done in pool.from..minute { is_excused(done) }
 
-    if not is_excused(minute) { faults += @minutes[minute].faults }
+    if not is_excused(minute) { strikes += @minutes[minute].strikes() }
   }
 
-  succeeded = pool.counted.succeeded + pool.counted.faults - faults
-  verdict.judge(Tally { ..pool.counted, succeeded, faults }, @usual.level) == :failing
+  succeeded = pool.counted.succeeded + pool.counted.strikes() - strikes
+  unexcused = Tally { succeeded, faults: strikes, pending: pool.counted.waiting() }
+  verdict.judge(unexcused, @usual.level) == :failing
 }
 
 // It has failed, and hasn't yet been seen to recover.

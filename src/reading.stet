@@ -12,7 +12,7 @@ pub data Stretch { from: Size, to: Size, counted: Tally }
 pub type Reading =
   | failing(Stretch)
   | working(Stretch)
-  | suspect  // too thin to judge, but at least half of its attempts were faults
+  | suspect  // too thin to judge, but at least half of its attempts were strikes
   | unclear
 
 // Returns a reading for each minute. Trouble is looked for first, so that no pool of good minutes
@@ -58,7 +58,7 @@ pub fn read_minutes(minutes: [Tally], usual: Level) -> List<Reading> {
 }
 
 // A minute only takes its stretch's verdict if its own attempts agree. That dates an outage from
-// its first faults, and leaves a silent minute unclear.
+// its first strikes, and leaves a silent minute unclear.
 fn find_trouble(minutes: [Tally], usual: Level) -> List<Reading> {
   claim result.size == minutes.size
   claim every at, reading in result {
@@ -109,7 +109,11 @@ fn find_trouble(minutes: [Tally], usual: Level) -> List<Reading> {
 }
 
 fn unjudged(minute: Tally) -> Reading {
-  if minute.faults > 0 and minute.faults * 2 >= minute.evidence() { :suspect } else { :unclear }
+  if minute.strikes() > 0 and minute.strikes() * 2 >= minute.evidence() {
+    :suspect
+  } else {
+    :unclear
+  }
 }
 
 // Returns the shortest stretch that ends at `to` and has this verdict.
@@ -151,13 +155,13 @@ fn shortest_with(
   none
 }
 
-// Failing needs a fault in that very minute, and working a success. Each also needs enough attempts
-// in a stretch around it.
+// Failing needs a strike in that very minute, and working a success. Each also needs enough
+// attempts in a stretch around it.
 pub spec fn is_backed(reading: Reading, at: Int, minutes: [Tally], usual: Int) -> Bool {
   match reading {
     :failing(stretch) => is_true_to(stretch, minutes)
       and stretch.from <= at < stretch.to
-      and minutes[at].faults > 0
+      and minutes[at].faults + minutes[at].stuck > 0
       and verdict.shows_trouble(stretch.counted, usual)
     :working(stretch) => is_true_to(stretch, minutes)
       and stretch.from <= at < stretch.to
@@ -174,6 +178,7 @@ spec fn is_true_to(stretch: Stretch, minutes: [Tally]) -> Bool {
       == minutes[stretch.from..stretch.to].sum(minute => minute.succeeded)
     and stretch.counted.faults == minutes[stretch.from..stretch.to].sum(minute => minute.faults)
     and stretch.counted.pending == minutes[stretch.from..stretch.to].sum(minute => minute.pending)
+    and stretch.counted.stuck == minutes[stretch.from..stretch.to].sum(minute => minute.stuck)
 }
 
 // A minute that shows trouble or health by itself is never drowned out by those around it, and one
@@ -203,17 +208,18 @@ spec fn spans_no_failure(reading: Reading, readings: [Reading]) -> Bool {
   every at in stretch.from..stretch.to { readings.get(at) is not some(:failing(_)) }
 }
 
-// If no minute has too large a share of faults, nor does their total.
+// If no minute has too large a share of strikes, nor does their total.
 proof fn trouble_has_a_bad_minute(minutes: [Tally], from: Int, to: Int, usual: Level) {
   require 0 <= from <= to <= minutes.size
   decreases to - from
 
   spec faults = minutes[from..to].sum(minute => minute.faults)
+  spec strikes = faults + minutes[from..to].sum(minute => minute.stuck)
   spec attempts = faults
     + minutes[from..to].sum(minute => minute.succeeded)
     + minutes[from..to].sum(minute => minute.pending)
   claim attempts == 0
-    or faults * 10_000 < (usual + 1_000) * attempts
+    or strikes * 10_000 < (usual + 1_000) * attempts
     or any at in from..to { verdict.looks_bad(minutes[at], usual) }
 
   if from < to { trouble_has_a_bad_minute(minutes, from, to - 1, usual) }

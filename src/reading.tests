@@ -43,6 +43,12 @@ test "a thin minute is suspect once half of its attempts are faults" {
   expect letters_of([Tally { succeeded: 3, faults: 3 }, Tally { succeeded: 4, faults: 3 }]) == "s?"
 }
 
+test "stuck results are read as faults are, busy or thin" {
+  expect letters("==S=MP_S") == "WWFWW??F"
+  expect letters("-------sxs") == "WWWWW??FFF"
+  expect letters("====ss") == "WWWWss"
+}
+
 test "a minute that disagrees with its pool takes no verdict" {
   expect letters_of([Tally { succeeded: 3, faults: 1 }, Tally { succeeded: 19 }]) == "?W"
   expect letters_of([Tally { succeeded: 15, faults: 1 }, Tally { faults: 19 }]) == "?F"
@@ -57,7 +63,7 @@ test "successes aren't borrowed from before an outage, or from a later busy minu
 test "a minute that decides by itself is never drowned out" (traffic: List<Traffic>) {
   readings = read_minutes(traffic.map(minute => minute.counted), 200)
   for at, minute in traffic {
-    if minute == :busy_faults { expect readings[at] is :failing(_) }
+    if minute is :busy_faults | :busy_stuck { expect readings[at] is :failing(_) }
     if minute is :busy | :busy_mistakes { expect readings[at] is :working(_) }
   }
 }

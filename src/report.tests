@@ -49,7 +49,8 @@ test "whatever the traffic, the gateways' own rows bear the report out" (seed: I
     if incident.cause is :bank(bank) {
       // The two pools may be 30 minutes apart.
       for gateway in Gateway.all {
-        expect raw(feeds.of(gateway), bank, last - 39, last + 10, row => row.faults) >= 9
+        expect raw(feeds.of(gateway), bank, last - 39, last + 10, row => row.faults + row.stuck)
+          >= 9
         expect raw(feeds.of(gateway), bank, last - 39, last + 10, row => row.evidence()) >= 20
       }
     }

@@ -8,8 +8,10 @@ pub table Traffic | symbol: Char | counted: Tally {
   busy_faults     | 'X'          | Tally { succeeded: 5, faults: 95 }
   busy_mistakes   | 'M'          | Tally { succeeded: 25, mistakes: 500 }
   busy_pending    | 'P'          | Tally { succeeded: 5, pending: 95 }
+  busy_stuck      | 'S'          | Tally { succeeded: 5, pending: 95, stuck: 95 }
   thin            | '-'          | Tally { succeeded: 4 }
   thin_faults     | 'x'          | Tally { faults: 4 }
+  thin_stuck      | 's'          | Tally { pending: 4, stuck: 4 }
   trickle         | '.'          | Tally { succeeded: 1 }
   trickle_faults  | ','          | Tally { faults: 1 }
   silent          | '_'          | Tally {}

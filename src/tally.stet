@@ -34,7 +34,13 @@ pub fn is_known(code: Str) -> Bool { known_outcome(code) is not none }
 pub fn outcome_of(code: Str) -> Outcome { known_outcome(code) else :fault }
 
 // A failed attempt is either a customer's mistake or a fault in the systems that carry it.
-pub data Tally { succeeded: Size = 0, mistakes: Size = 0, faults: Size = 0, pending: Size = 0 }
+pub data Tally {
+  succeeded: Size = 0,
+  mistakes: Size = 0,
+  faults: Size = 0,
+  pending: Size = 0,
+  stuck: Size = 0,  // those of the pending attempts that are known to be past their limit
+} where stuck <= pending
 
 // `counts` has the number of attempts for each response code.
 pub fn Tally.of(counts: [(Text, u32)]) -> Tally {
@@ -79,17 +85,24 @@ pub fn Tally.attempts(self) -> Int { @succeeded + @failed() + @pending }
 // gateway may have refused it without asking the bank.
 pub fn Tally.evidence(self) -> Int { @succeeded + @faults + @pending }
 
+// The attempts that are held against a connection.
+pub fn Tally.strikes(self) -> Int { @faults + @stuck }
+
+pub fn Tally.waiting(self) -> Size { @pending - @stuck }
+
 pub fn total(tallies: [Tally]) -> Tally {
   claim result.succeeded == tallies.sum(tally => tally.succeeded)
   claim result.mistakes == tallies.sum(tally => tally.mistakes)
   claim result.faults == tallies.sum(tally => tally.faults)
   claim result.pending == tallies.sum(tally => tally.pending)
+  claim result.stuck == tallies.sum(tally => tally.stuck)
 
   Tally {
     succeeded: tallies.sum(tally => tally.succeeded),
     mistakes: tallies.sum(tally => tally.mistakes),
     faults: tallies.sum(tally => tally.faults),
     pending: tallies.sum(tally => tally.pending),
+    stuck: tallies.sum(tally => tally.stuck),
   }
 }
 

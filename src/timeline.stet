@@ -265,9 +265,9 @@ fn speaks_against_bank(
           or is_cleared(routes, other, at, minute) {
         0
       } else {
-        route.minutes[minute].faults
+        route.minutes[minute].strikes()
       }
-    }) <= range_list(pool.from, pool.to).sum(minute => faults_beside(route, other, minute))
+    }) <= range_list(pool.from, pool.to).sum(minute => strikes_beside(route, other, minute))
   }
 
   route.fails_apart_from(at, minute => {
@@ -275,7 +275,7 @@ fn speaks_against_bank(
   })
 }
 
-// For a minute that's pooled with `at`. Unless the other route was failing in it too, its faults
+// For a minute that's pooled with `at`. Unless the other route was failing in it too, its strikes
 // say nothing about the bank at `at` if either route worked then, or in between.
 fn is_cleared(routes: Bank, other: Connection, at: Size, minute: Size) -> Bool {
   not other.is_failing(minute)
@@ -440,14 +440,15 @@ spec fn is_failing(route: Connection, at: Int) -> Bool {
   route.readings.get(at) is some(:failing(_))
 }
 
-// It's failing, and at least nine of the faults that show it came while `other` wasn't working.
+// It's failing, and at least nine of the strikes that show it came while `other` wasn't working.
 spec fn is_failing_beside(route: Connection, other: Connection, at: Int) -> Bool {
   some(:failing(pool)) = route.readings.get(at) else return false
-  range_list(pool.from, pool.to).sum(minute => faults_beside(route, other, minute)) >= 9
+  range_list(pool.from, pool.to).sum(minute => strikes_beside(route, other, minute)) >= 9
 }
 
-spec fn faults_beside(route: Connection, other: Connection, at: Int) -> Int {
-  if other.readings.get(at) is some(:working(_)) { 0 } else { route.minutes.get(at)?.faults else 0 }
+spec fn strikes_beside(route: Connection, other: Connection, at: Int) -> Int {
+  minute = route.minutes.get(at) else return 0
+  if other.readings.get(at) is some(:working(_)) { 0 } else { minute.faults + minute.stuck }
 }
 
 spec fn is_working(route: Connection, at: Int) -> Bool {

@@ -28,6 +28,14 @@ test "each kind of outage is one incident" {
     == "gateway a 2..5, gateway b 2..5"
 }
 
+test "faults through one gateway and stuck results through the other blame a bank" {
+  expect incidents_in(["==XXX===== ==SSS====="]) == "bank 0 2..5"
+  expect incidents_in(["XXX______ ____sssss"]) == "bank 0 0.."
+
+  // A thin pool's stuck results are excused as its faults are.
+  expect incidents_in(["ssss_s__ ____=__X"]) == "a to 0 0.., b to 0 7.."
+}
+
 test "a bank isn't blamed on one gateway's word" {
   for other in ["__________", ",,,,,,,,,,", "xxxx______", "PPPPPPPPPP", "MMMMMMMMMM"] {
     expect incidents_in(["XXXXXXXXXX {other}"]) == "a to 0 0.."
@@ -46,7 +54,7 @@ test "a failover links failures up to 30 minutes apart, unless a minute works in
   expect incidents_in(["X{gap}__ _{gap}_X"]) == "a to 0 0.., b to 0 31.."
   expect incidents_in([each("X=_ __X", "X__ _=X")]) == "a to 0 0.., b to 0 2.."
 
-  // Neither a trickle nor pending results make a working minute.
+  // Neither a trickle nor waiting results make a working minute.
   expect incidents_in(["X.P_ _P.X"]) == "bank 0 0.."
 }
 
@@ -112,12 +120,19 @@ test "a bank's outage is one incident, however its traffic is moved about" (seed
   expect incidents_in(["{idle}_____ {carrying}====="]) == "bank 0 {start}..{carrying.size}"
 }
 
-// Runs of busy minutes that work, fail or are pending, and longer ones of silence.
+// Runs of busy minutes that work, fail, are stuck or are waiting, and longer ones of silence.
 fn busy_traffic(edit rng: random.Rng) -> Text {
   var traffic = ""
   while traffic.size < 120 {
-    (symbol, longest) = rng.choice([("=", 7), ("X", 8), ("X", 2), ("P", 3), ("_", 5), ("_", 45)])
-      else panic("there are kinds")
+    (symbol, longest) = rng.choice([
+      ("=", 7),
+      ("X", 8),
+      ("X", 2),
+      ("S", 4),
+      ("P", 3),
+      ("_", 5),
+      ("_", 45),
+    ]) else panic("there are kinds")
     traffic += symbol.repeat(1 + rng.below(longest))
   }
 
@@ -164,7 +179,7 @@ test "a bank's incidents are those of a slow model, and replace its connections'
   b = busy_traffic(edit rng)
   found = incidents_in(["{a} {b}"])
   expect found.split_text(", ").filter(each => each.starts_with("bank")).join(", ")
-    == bank_outages(a, b).join(", ")
+    == bank_outages(a.replace("S", "X"), b.replace("S", "X")).join(", ")
 
   incidents = find_incidents(sketch.board_of(["{a} {b}"]))
   for incident in incidents.filter(each => each.cause is :bank(_)) {
@@ -180,7 +195,7 @@ test "a stray fault doesn't pin a later outage through one gateway on the bank" 
   expect incidents_in(["==XXX===== --xxx-----"]) == "bank 0 2..5"
 }
 
-test "silence, a trickle and pending results end no incident" {
+test "silence, a trickle and waiting results end no incident" {
   down = "=XX" + each("_", ".", "P").repeat(30)
   fine = "=".repeat(33)
   expect incidents_in(["{down} {fine}"]) == "a to 0 1.."

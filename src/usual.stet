@@ -1,4 +1,4 @@
-// A connection's usual share of faults, from the day before the period.
+// A connection's usual share of faults and stuck results, from the day before the period.
 import ./tally { Tally }
 
 pub const history_minutes = 24 * 60
@@ -10,7 +10,7 @@ const assumed_level = 500
 // Without a ceiling, a connection that had been down all day would pass for healthy.
 const max_level = 2_500
 
-// Faults in each 10,000 attempts.
+// Strikes in each 10,000 attempts.
 pub type Level = Int where 0 <= it <= max_level
 
 pub type Basis = measured | capped | assumed
@@ -37,9 +37,9 @@ fn hourly_levels(history: [Tally]) -> List<Int> {
 }
 
 fn level_of(hour: Tally) -> Int? {
-  results = hour.succeeded + hour.faults
+  results = hour.succeeded + hour.strikes()
   if results < min_hour_results { return none }
-  hour.faults * 10_000 / results
+  hour.strikes() * 10_000 / results
 }
 
 // The level is the hours' lower median, up to 25%. With fewer than three hours to go on, it's 5%.
@@ -48,14 +48,14 @@ pub spec fn Usual.is_true_to(self, history: [Tally]) -> Bool {
   @level == if levels.size < 3 { 500 } else { min(levels[(levels.size - 1) / 2], 2_500) }
 }
 
-// The share of faults in each hour that has at least 20 successes and faults.
+// The share of strikes in each hour that has at least 20 successes and strikes.
 spec fn levels_in(hours: [[Tally]]) -> [Int] {
   claim result.size <= hours.size
   claim every level in result { 0 <= level <= 10_000 }
 
   hour = hours.last() else return []
   earlier = levels_in(hours[..hours.size - 1])
-  faults = hour.sum(minute => minute.faults)
-  results = faults + hour.sum(minute => minute.succeeded)
-  if results < 20 { earlier } else { earlier + [faults * 10_000 / results] }
+  strikes = hour.sum(minute => minute.faults) + hour.sum(minute => minute.stuck)
+  results = strikes + hour.sum(minute => minute.succeeded)
+  if results < 20 { earlier } else { earlier + [strikes * 10_000 / results] }
 }

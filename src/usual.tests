@@ -18,7 +18,13 @@ test "with too little history, 5% is assumed" {
   expect Usual.of(hours([1, 1]) + quiet_hour) == Usual { level: 500, basis: :assumed }
 }
 
-test "mistakes and pending results are left out of the level" {
+test "mistakes and waiting results are left out of the level" {
   minute = Tally { succeeded: 96, faults: 4, mistakes: 50, pending: 30 }
   expect Usual.of(List.filled(180, minute)).level == 400
+}
+
+test "stuck results count toward the level, and toward an hour's 20 results" {
+  minute = Tally { succeeded: 92, faults: 3, pending: 35, stuck: 5 }
+  expect Usual.of(List.filled(180, minute)).level == 800
+  expect Usual.of(List.filled(180, Tally { pending: 1, stuck: 1 })).basis == :capped
 }

@@ -1,10 +1,11 @@
 // Decides whether some attempts show that a connection is failing, that it's working, or neither.
+// A strike is a fault or a stuck result, and no verdict depends on which.
 import ./tally { Tally }
 import ./usual { Level }
 
 pub const min_attempts = 20
 
-// How far above the usual level the faults are, in each 10,000 attempts. Nothing is decided in the
+// How far above the usual level the strikes are, in each 10,000 attempts. Nothing is decided in the
 // gap between the two, which keeps a borderline connection from flapping.
 const failing_margin = 1_000
 const working_margin = 500
@@ -15,8 +16,8 @@ pub fn judge(counted: Tally, usual: Level) -> Verdict {
   claim (result == :failing) == shows_trouble(counted, usual)
   claim (result == :working) == shows_health(counted, usual)
 
-  // Nobody is blamed for a handful of faults, and nobody is cleared without real successes.
-  claim if result == :failing { counted.faults >= 9 }
+  // Nobody is blamed for a handful of strikes, and nobody is cleared without real successes.
+  claim if result == :failing { counted.faults + counted.stuck >= 9 }
   claim if result == :working {
     counted.succeeded >= 14 and counted.succeeded > 2 * (counted.faults + counted.pending)
   }
@@ -26,32 +27,32 @@ pub fn judge(counted: Tally, usual: Level) -> Verdict {
   if looks_fine(counted, usual) { :working } else { :unclear }
 }
 
-// There are too many faults even if every pending attempt succeeds.
+// There are too many strikes even if every waiting attempt succeeds.
 pub fn looks_bad(counted: Tally, usual: Level) -> Bool {
-  counted.faults > 0 and above(counted.faults, counted, usual + failing_margin) >= 0
+  counted.strikes() > 0 and above(counted.strikes(), counted, usual + failing_margin) >= 0
 }
 
-// There are few enough faults even if every pending attempt turns into one.
+// There are few enough strikes even if every waiting attempt turns into one.
 pub fn looks_fine(counted: Tally, usual: Level) -> Bool {
   counted.succeeded > 0
-    and above(counted.faults + counted.pending, counted, usual + working_margin) <= 0
+    and above(counted.strikes() + counted.waiting(), counted, usual + working_margin) <= 0
 }
 
-// The extra faults are at least twice the square root of the attempts, which is four standard
+// The extra strikes are at least twice the square root of the attempts, which is four standard
 // deviations or more at any usual level.
 fn is_beyond_chance(counted: Tally, usual: Level) -> Bool {
-  extra = above(counted.faults, counted, usual)
+  extra = above(counted.strikes(), counted, usual)
   extra * extra >= i128(counted.evidence()) * 400_000_000
 }
 
-// Returns how many more faults there are than `level` predicts, in ten-thousandths of a fault.
-fn above(faults: Int, counted: Tally, level: Int) -> i128 {
-  i128(faults) * 10_000 - i128(level) * counted.evidence()
+// Returns how many more strikes there are than `level` predicts, in ten-thousandths of one.
+fn above(strikes: Int, counted: Tally, level: Int) -> i128 {
+  i128(strikes) * 10_000 - i128(level) * counted.evidence()
 }
 
 pub spec fn shows_trouble(counted: Tally, usual: Int) -> Bool {
   attempts = counted.succeeded + counted.faults + counted.pending
-  extra = counted.faults * 10_000 - usual * attempts
+  extra = (counted.faults + counted.stuck) * 10_000 - usual * attempts
   attempts >= 20 and extra >= attempts * 1_000 and extra * extra >= 4 * attempts * 10_000 * 10_000
 }
 
@@ -64,17 +65,26 @@ pub proof fn mistakes_change_nothing(counted: Tally, mistakes: Size, usual: Leve
   claim judge(Tally { ..counted, mistakes }, usual) == judge(counted, usual)
 }
 
-// A verdict stands whichever of the pending attempts go on to succeed, and whichever to be faults.
-pub proof fn pending_results_overturn_nothing(before: Tally, after: Tally, usual: Level) {
+// Revising any number of stuck results to faults leaves the verdict as it was.
+pub proof fn stuck_results_are_as_bad_as_faults(before: Tally, after: Tally, usual: Level) {
+  require after.succeeded == before.succeeded
+  require after.faults - before.faults == before.stuck - after.stuck
+  require after.faults - before.faults == before.pending - after.pending
+
+  claim judge(after, usual) == judge(before, usual)
+}
+
+// A verdict stands whichever of the waiting attempts go on to succeed, to be faults or to be stuck.
+pub proof fn waiting_results_overturn_nothing(before: Tally, after: Tally, usual: Level) {
   require after.evidence() == before.evidence()
-  require after.succeeded >= before.succeeded, after.faults >= before.faults
+  require after.succeeded >= before.succeeded, after.strikes() >= before.strikes()
 
   claim judge(before, usual) == :unclear or judge(after, usual) == judge(before, usual)
 
   attempts = before.succeeded + before.faults + before.pending
-  extra_before = before.faults * 10_000 - usual * attempts
+  extra_before = before.strikes() * 10_000 - usual * attempts
   if extra_before >= 0 {
-    squares_grow(extra_before, after.faults * 10_000 - usual * attempts)
+    squares_grow(extra_before, after.strikes() * 10_000 - usual * attempts)
   }
 
   prove if shows_trouble(before, usual) { shows_trouble(after, usual) }

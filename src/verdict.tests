@@ -18,11 +18,19 @@ test "a few unlucky attempts aren't trouble" {
   expect judge(Tally { succeeded: 11, faults: 9 }, 0) == :failing
 }
 
-test "pending results count for neither side" {
+test "waiting results count for neither side" {
   expect judge(Tally { pending: 1_000 }, 200) == :unclear
   expect judge(Tally { succeeded: 50, pending: 50 }, 200) == :unclear
   expect judge(Tally { faults: 50, pending: 950 }, 200) == :unclear
   expect judge(Tally { faults: 50, pending: 50 }, 200) == :failing
+}
+
+test "stuck results add to the faults" {
+  expect judge(Tally { pending: 20, stuck: 20 }, 0) == :failing
+  expect judge(Tally { pending: 19, stuck: 19 }, 0) == :unclear
+  expect judge(Tally { succeeded: 11, faults: 4, pending: 5, stuck: 5 }, 0) == :failing
+  expect judge(Tally { succeeded: 11, faults: 4, pending: 5, stuck: 4 }, 0) == :unclear
+  expect judge(Tally { succeeded: 92, pending: 8, stuck: 8 }, 800) == :working
 }
 
 test "ten minutes of the largest counts don't overflow" {
