@@ -70,8 +70,11 @@ pub spec fn Page.has(self, slot: Slot, entry: Entry) -> Bool {
   any row in @rows { row.is_for(slot) and row.is_counted_as(entry) }
 }
 
+pub const default_stuck_after = 5
+
 pub data Feed {
   name: Text,
+  stuck_after: Size = default_stuck_after,  // how many minutes a result may be pending for
   ledger: Ledger = Ledger.new(),
   bank_names: Map<Text, Text> = Map(),
   unknown_codes: Set<Text> = Set(),

@@ -62,7 +62,8 @@ pub fn Ledger.has_attempts(self, span: Period) -> Bool {
   @entries.any((slot, entry) => span.has(slot.minute) and entry.tally.attempts() > 0)
 }
 
-pub fn Ledger.total(self, span: Period) -> Tally {
+// `limit` is how many minutes a result may be pending for, as of the period's end.
+pub fn Ledger.total(self, span: Period, limit: Size) -> Tally {
   // Each attempt in the period is counted once, and under its own outcome.
   claim result.attempts() == @entries.entry_list().sum(each => {
     if span.has(each.key.minute) { each.value.tally.attempts() } else { 0 }
@@ -72,10 +73,30 @@ pub fn Ledger.total(self, span: Period) -> Tally {
   claim result.mistakes == @count_of(span, :mistake)
   claim result.faults == @count_of(span, :fault)
   claim result.pending == @count_of(span, :pending)
+  claim result.stuck == @entries.entry_list().sum(each => {
+    if span.has(each.key.minute) {
+      stuck_in(each.value.tally, each.key.minute, span, limit)
+    } else {
+      0
+    }
+  })
 
   tally.total(@entries.entry_list().map(each => {
-    if span.has(each.key.minute) { each.value.tally } else { Tally {} }
+    if span.has(each.key.minute) {
+      aged(each.value.tally, each.key.minute, span, limit)
+    } else {
+      Tally {}
+    }
   }))
+}
+
+fn aged(counted: Tally, minute: Minute, span: Period, limit: Size) -> Tally {
+  Tally { ..counted, stuck: if minute < span.end - limit { counted.pending } else { 0 } }
+}
+
+// A pending result is stuck if its minute ended at least the limit before the period's end.
+spec fn stuck_in(counted: Tally, minute: Int, span: Period, limit: Int) -> Int {
+  if span.end - (minute + 1) >= limit { counted.pending } else { 0 }
 }
 
 pub spec fn Ledger.count_of(self, span: Period, outcome: Outcome) -> Int {

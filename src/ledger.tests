@@ -8,8 +8,18 @@ test "a revision replaces its minute, in whichever order the two arrive" {
     book.record(Slot { bank: "058", minute: 1 }, entry)
   }
 
-  expect book.total(first_minutes) == late.tally
+  expect book.total(first_minutes, 5) == late.tally
   expect book.minutes("058", first_minutes) == [Tally {}, late.tally, Tally {}]
+}
+
+test "a result is stuck once its minute ended the limit before the period did" {
+  var book = Ledger.new()
+  for minute in 0..=3 {
+    book.record(Slot { bank: "058", minute }, Entry { revision: 1, tally: Tally { pending: 10 } })
+  }
+
+  (limit, stuck) = each((1, 20), (2, 10), (3, 0), (1_000_000, 0))
+  expect book.total(first_minutes, limit) == Tally { pending: 30, stuck }
 }
 
 type FewMinutes = Int where 0 <= it <= 3
@@ -34,7 +44,7 @@ test "the total is that of the rows that nothing replaced" (rows: List<Fetched>)
     }
   }
 
-  expect book.total(first_minutes) == expected
+  expect book.total(first_minutes, 5) == expected
   by_bank = book.banks(first_minutes).map(bank => tally.total(book.minutes(bank, first_minutes)))
   expect tally.total(by_bank) == expected
 }

@@ -122,8 +122,19 @@ test "each attempt is counted once, across pages and revisions" {
     run = run_command("")
     expect run.exit_code == 0 and run.stderr == ""
     expect run.stdout.starts_with("Payments from 2027-03-01 07:00 to 2027-03-01 10:00 WAT\n")
-    expect totals(run, "Alpha") == "20 16 2 1 1"
-    expect totals(run, "Beta") == "5 5 0 0 0"
+    expect totals(run, "Alpha") == "20 16 2 1 1 0"
+    expect totals(run, "Beta") == "5 5 0 0 0 0"
+  })
+}
+
+test "each pending attempt is counted as waiting or as stuck, by its latest revision" {
+  with_gateways(() => {
+    Peers.add("alpha", "058", 5, `{"09":1}`)
+    Peers.add("alpha", "058", 6, `{"09":2}`)
+    Peers.add("alpha", "058", 7, `{"00":4,"09":4}`, revision: 2)
+    Peers.add("alpha", "058", 7, `{"09":8}`)
+    expect totals(run_command(""), "Alpha") == "11 4 0 0 1 6"
+    expect totals(run_command("--until 2027-03-01T08:59:59Z"), "Alpha") == "11 4 0 0 3 4"
   })
 }
 
@@ -138,7 +149,7 @@ test "whatever fails, the counts are exact or the report says that it's incomple
       expect run.exit_code == 3
     } else {
       expect run.exit_code == 0
-      expect totals(run, "Alpha") == "20 16 2 1 1" and totals(run, "Beta") == "5 5 0 0 0"
+      expect totals(run, "Alpha") == "20 16 2 1 1 0" and totals(run, "Beta") == "5 5 0 0 0 0"
     }
   })
 }
@@ -148,7 +159,7 @@ test "a gateway that can't be read is named, and the other is still counted" {
     add_revised_minutes()
     set_peer("alpha", each(:down, :stall, :drop, :status(401), :status(503)))
     run = run_command("")
-    expect run.exit_code == 3 and totals(run, "Beta") == "5 5 0 0 0"
+    expect run.exit_code == 3 and totals(run, "Beta") == "5 5 0 0 0 0"
     expect run.stdout.contains("INCOMPLETE: couldn't read all of Alpha's counts")
     expect not run.stdout.contains("it reported no attempts")
     expect not (run.stdout + run.stderr).contains("-token")
@@ -159,7 +170,7 @@ test "a gateway that answers with no rows isn't good news" {
   with_gateways(() => {
     Peers.draw("058", "=====", "")
     run = run_command("")
-    expect run.exit_code == 3 and totals(run, "Alpha") == "525 490 25 10 0"
+    expect run.exit_code == 3 and totals(run, "Alpha") == "525 490 25 10 0 0"
     expect run.stdout.contains(
       "INCOMPLETE: couldn't read all of Beta's counts: it reported no attempts in this period, or in the day before\n"
     )
@@ -217,14 +228,15 @@ test "a page that makes no sense is refused" {
     expect run_command("").exit_code == 0
     set_peer_behavior("beta", Behavior { body: "\{\"rows\":[{row.replace(good, bad)}]\}" })
     run = run_command("")
-    expect run.exit_code == 3 and totals(run, "Beta") == "0 0 0 0 0"
+    expect run.exit_code == 3 and totals(run, "Beta") == "0 0 0 0 0 0"
     expect not run.stdout.contains("it reported no attempts")
   })
 }
 
 // Alpha has three pages for the period, and then one for the history.
 test "whichever page is bad, the report is incomplete and keeps the pages before it" {
-  (call, kept) = each((1, "0 0 0 0 0"), (2, "20 13 2 0 5"), (3, "20 16 2 1 1"), (4, "20 16 2 1 1"))
+  (call, kept) =
+    each((1, "0 0 0 0 0 0"), (2, "20 13 2 0 5 0"), (3, "20 16 2 1 1 0"), (4, "20 16 2 1 1 0"))
   with_gateways(() => {
     add_revised_minutes()
     Peers.answer_call(call, FakeResponse { body: `{"error":"try later"}` })
@@ -235,7 +247,7 @@ test "whichever page is bad, the report is incomplete and keeps the pages before
 
 test "a call is tried three times, and no more" {
   status = each(429, 500, 502, 503, 504)
-  (failures, exit_code, counted) = each((2, 0, "20 16 2 1 1"), (3, 3, "20 13 2 0 5"))
+  (failures, exit_code, counted) = each((2, 0, "20 16 2 1 1 0"), (3, 3, "20 13 2 0 5 0"))
   with_gateways(() => {
     add_revised_minutes()
     for call in 2..2 + failures { Peers.answer_call(call, FakeResponse { status }) }
@@ -256,7 +268,7 @@ test "rows that weren't asked for, or are sent for both periods, aren't counted 
     Peers.add_old_attempt("alpha")
     set_peer_behavior("beta", Behavior { body: "\{\"rows\":[{rows.join(",")}],\"next\":\"\"\}" })
     run = run_command("--last 10m")
-    expect run.exit_code == 0 and totals(run, "Beta") == "10 10 0 0 0"
+    expect run.exit_code == 0 and totals(run, "Beta") == "10 10 0 0 0 0"
   })
 }
 
@@ -273,7 +285,7 @@ test "a slow gateway is given up on, and the pages that came are kept" {
     set_peer("alpha", :slow(4s))
     run = run_command("--timeout 6s")
     expect run.exit_code == 3 and run.stdout.contains("it took over 6s")
-    expect totals(run, "Alpha") == "20 13 2 0 5"
+    expect totals(run, "Alpha") == "20 13 2 0 5 0"
   })
 }
 
@@ -282,7 +294,7 @@ test "a gateway that takes 12 seconds to answer is read with --timeout 5m" {
     add_revised_minutes()
     set_peer("alpha", :slow(12s))
     run = run_command("--timeout 5m")
-    expect run.exit_code == 0 and totals(run, "Alpha") == "20 16 2 1 1"
+    expect run.exit_code == 0 and totals(run, "Alpha") == "20 16 2 1 1 0"
   })
 }
 
@@ -301,7 +313,7 @@ test "unknown codes are listed, without their control characters" {
   with_gateways(() => {
     Peers.add("beta", "058", 1, `{"X1":2,"\u001b[2J":1,"X2":0}`)
     run = run_command("")
-    expect totals(run, "Beta") == "3 0 0 3 0"
+    expect totals(run, "Beta") == "3 0 0 3 0 0"
     expect run.stdout.contains("Beta sent unknown codes, which count as faults: \u{fffd}[2J, X1.")
   })
 }
@@ -339,9 +351,9 @@ test "a morning with each kind of incident" {
          Route: Beta works for 011, Zenith (057), GTBank (058).
          Can't tell: the results through Beta are too few or too mixed for 033.
 
-             attempts  succeeded  failed: customer  failed: fault  pending
-      Alpha    14,595      9,442             2,970          2,183        0
-      Beta      9,465      8,571               435            459        0
+             attempts  succeeded  failed: customer  failed: fault  pending: waiting  pending: stuck
+      Alpha    14,595      9,442             2,970          2,183                 0               0
+      Beta      9,465      8,571               435            459                 0               0
 
       """
   })
@@ -658,8 +670,8 @@ test "however short the period, each blind spot that lasts until now gets its wa
 test "--last and --until choose the minutes" {
   with_gateways(() => {
     add_revised_minutes()
-    expect totals(run_command("--last 2m"), "Alpha") == "10 7 2 0 1"
-    expect totals(run_command("--until 2027-03-01T09:58:59+01:00"), "Alpha") == "10 9 0 1 0"
+    expect totals(run_command("--last 2m"), "Alpha") == "10 7 2 0 1 0"
+    expect totals(run_command("--until 2027-03-01T09:58:59+01:00"), "Alpha") == "10 9 0 1 0 0"
   })
 }
 
@@ -747,7 +759,7 @@ test "settings are refused just when their URLs and their tokens both match" {
       expect run.exit_code == 2 and run.stdout == "" and since.outgoing_calls("GET").is_empty()
     } else {
       expect run.exit_code == 0 and since.outgoing_calls("GET").size == 4
-      expect totals(run, "Alpha") == "5 5 0 0 0" and totals(run, "Beta") == "5 5 0 0 0"
+      expect totals(run, "Alpha") == "5 5 0 0 0 0" and totals(run, "Beta") == "5 5 0 0 0 0"
     }
   })
 }

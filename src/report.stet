@@ -112,18 +112,28 @@ fn Report.summary(self) -> List<Text> {
 
 fn Report.totals(self) -> List<Text> {
   var rows: List<List<Text>> = [
-    ["", "attempts", "succeeded", "failed: customer", "failed: fault", "pending"],
+    [
+      "", "attempts", "succeeded", "failed: customer", "failed: fault", "pending: waiting",
+      "pending: stuck",
+    ],
   ]
   for gateway in Gateway.all {
     source = @feeds.of(gateway)
-    total = source.ledger.total(@span)
-    counts = [total.attempts(), total.succeeded, total.mistakes, total.faults, total.pending]
+    total = source.ledger.total(@span, source.stuck_after)
+    counts = [
+      total.attempts(),
+      total.succeeded,
+      total.mistakes,
+      total.faults,
+      total.waiting(),
+      total.stuck,
+    ]
     var row: List<Text> = [source.name]
     for count in counts { row.push(count.with_commas()) }
     rows.push(row)
   }
 
-  unicode.format_table(rows, [:left, :right, :right, :right, :right, :right])
+  unicode.format_table(rows, [:left, :right, :right, :right, :right, :right, :right])
     .lines()
     .map(line => Text(line))
 }

@@ -43,7 +43,9 @@ def check_a_large_calm_day():
 
     rows = served.rows("alpha", served.now - 24 * 60, served.now)
     latest = [row["outcomes"] for row in rows if row["revision"] == 2]
-    counts = [sum(outcomes[code] for outcomes in latest) for code in ("00", "51", "91", "09")]
+    counts = [sum(outcomes[code] for outcomes in latest) for code in ("00", "51", "91")]
+    newest = 5 * len(banks)
+    counts += [sum(outcomes["09"] for outcomes in part) for part in (latest[-newest:], latest[:-newest])]
     expected = ["Alpha"] + [f"{count:,}" for count in [sum(counts)] + counts]
     assert expected in [line.split() for line in result.stdout.splitlines()], result.stdout
 
