@@ -46,7 +46,7 @@ fn Account.evidence(self) -> List<Text> {
       counted = tally.total(@state.banks.map(bank => @tally_of(bank.through(gateway))))
       [
         "{hit.size} of {@state.banks.size} banks failed through it: {names(hit)}.",
-        "Through {@name(gateway)}: {faults_text(counted)}.",
+        "Through {@name(gateway)}: {figures_text(counted)}.",
       ]
     }
     :bank(bank) => ["It failed through both gateways.", @figures(:a, bank), @figures(:b, bank)]
@@ -69,7 +69,7 @@ fn Account.figures(self, gateway: Gateway, bank: Size) -> Text {
     :assumed => "Usually {level} (assumed)"
   }
 
-  "Through {@name(gateway)}: {faults_text(@tally_of(route))}. {usually}."
+  "Through {@name(gateway)}: {figures_text(@tally_of(route))}. {usually}."
 }
 
 fn Account.recovery(self) -> List<Text> {
@@ -176,10 +176,11 @@ fn Account.time(self, at: Size) -> Text { @watched.label(@watched.start + at) }
 fn names(banks: [read Bank]) -> Text { banks.map(bank => bank.name).join(", ") }
 
 // An incident has a failing minute, so it has attempts to divide by.
-fn faults_text(counted: Tally) -> Text {
-  share = percent(counted.faults, counted.evidence())
-  pending = if counted.pending > 0 { ", {counted.pending.with_commas()} still pending" } else { "" }
-  "{counted.faults.with_commas()} faults in {counted.evidence().with_commas()} attempts ({share}){pending}"
+fn figures_text(counted: Tally) -> Text {
+  share = percent(counted.strikes(), counted.evidence())
+  stuck = if counted.stuck > 0 { " and {counted.stuck.with_commas()} stuck" } else { "" }
+  waiting = if counted.waiting() > 0 { ", {counted.waiting().with_commas()} waiting" } else { "" }
+  "{counted.faults.with_commas()} faults{stuck} in {counted.evidence().with_commas()} attempts ({share}){waiting}"
 }
 
 fn percent(part: Int, whole: Int) -> Text { "{(F64(part) * 100.0 / F64(whole)).to_fixed(1)}%" }

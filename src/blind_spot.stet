@@ -1,12 +1,12 @@
-// Warns of what can hide an outage from the timeline. Silence and pending results blame nobody, but
-// they aren't good news either.
+// Warns of what can hide an outage from the timeline. Silence blames nobody, and nor do stuck
+// results that are too thin to judge, but they aren't good news either.
 import ./board { Board }
 import ./feed { Feed, Gateway }
 import ./period { Minute, Period }
 import ./reading
 import ./verdict
 
-// It's normal for results to be pending, or for a gateway to have no rows, for this long.
+// It's normal for a gateway to have no rows for this long.
 const grace_minutes = 5
 
 pub fn warnings(
@@ -21,7 +21,10 @@ pub fn warnings(
     lines.push("{source.name} {words}")
   }
 
-  if backlog(state, gateway, watched, span) is some(words) { lines.push("{source.name} {words}") }
+  if backlog(state, gateway, source.stuck_after, watched, span) is some(words) {
+    lines.push("{source.name} {words}")
+  }
+
   lines
 }
 
@@ -37,22 +40,25 @@ fn silence(state: Board, gateway: Gateway, watched: Period) -> Text? {
   none
 }
 
-// Looks for the minutes, past their grace, in which most of a connection's results are pending.
-// A short period has few or none of those, so it goes back far enough to have a pool's worth.
-fn backlog(state: Board, gateway: Gateway, watched: Period, span: Period) -> Text? {
-  start = (span.end - grace_minutes - reading.max_stretch).clamp(watched.start, span.start)
+// Looks for the minutes in which most of a connection's results are stuck, unless it was down,
+// since an incident tells of that. A short period has few or no minutes past the limit, so it goes
+// back far enough to have a pool's worth.
+fn backlog(state: Board, gateway: Gateway, limit: Size, watched: Period, span: Period) -> Text? {
+  start = (span.end - limit - reading.max_stretch).clamp(watched.start, span.start)
   var stuck_minutes = List<Minute>(), names = List<Text>(), total = 0
   for bank in state.banks {
-    minutes = bank.through(gateway).minutes[start - watched.start..]
+    route = bank.through(gateway)
     stuck = List
-      .filled_by(max(minutes.size - grace_minutes, 0), at => at)
-      .filter(at => minutes[at].pending * 2 > minutes[at].evidence())
-    pending = stuck.sum(at => minutes[at].pending)
-    if pending < verdict.min_attempts { continue }
+      .filled_by(span.end - start, at => start - watched.start + at)
+      .filter(
+        at => route.minutes[at].stuck * 2 > route.minutes[at].evidence() and not route.is_down(at)
+      )
+    count = stuck.sum(at => route.minutes[at].stuck)
+    if count < verdict.min_attempts { continue }
 
-    total += pending
+    total += count
     names.push(bank.name)
-    for at in stuck { stuck_minutes.push(start + at) }
+    for at in stuck { stuck_minutes.push(watched.start + at) }
   }
 
   first = span.label(try stuck_minutes.min())

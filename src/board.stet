@@ -1,6 +1,7 @@
 // What's known of every connection, which is the path through one gateway to one bank. Minutes are
 // counted from the first one that's watched.
 import ./feed { Feed, Feeds, Gateway }
+import ./ledger
 import ./period { Period }
 import ./reading { Reading }
 import ./spell { Spell }
@@ -164,8 +165,8 @@ fn Bank.of(feeds: Feeds, code: Str, watched: Period, history_size: Size) -> Bank
   Bank {
     code,
     name: bank_name(feeds, code),
-    a: connection_of(feeds.a.ledger.minutes(code, watched), history_size),
-    b: connection_of(feeds.b.ledger.minutes(code, watched), history_size),
+    a: connection_of(feeds.a.ledger.minutes(code, watched, feeds.a.stuck_after), history_size),
+    b: connection_of(feeds.b.ledger.minutes(code, watched, feeds.b.stuck_after), history_size),
   }
 }
 
@@ -188,7 +189,7 @@ fn bank_name(feeds: Feeds, code: Str) -> Text {
 }
 
 // Every bank that has a row is on the board once, and its two connections hold its own minutes from
-// the two different gateways.
+// the two different gateways, with the stuck results that each one's limit gives.
 pub spec fn Board.is_true_to(self, feeds: Feeds, watched: Period) -> Bool {
   @size == watched.size()
     and @has_banks_of(feeds.a, watched)
@@ -216,7 +217,14 @@ spec fn Board.has_banks_of(self, source: Feed, watched: Period) -> Bool {
 
 spec fn Connection.holds(self, source: Feed, code: Str, watched: Period) -> Bool {
   @minutes.size == watched.size() and every at, counted in @minutes {
-    counted == source.ledger.tally_at(code, watched.start + at)
+    minute = watched.start + at
+    ledger.is_aged(
+      counted,
+      source.ledger.tally_at(code, minute),
+      minute,
+      watched,
+      source.stuck_after,
+    )
   }
 }
 

@@ -26,11 +26,17 @@ pub fn Ledger.record(edit self, slot: Slot, entry: Entry) {
 }
 
 // Returns a tally for each minute of the period. A minute with no entry had no attempts.
-pub fn Ledger.minutes(self, bank: Str, span: Period) -> List<Tally> {
+// `limit` is how many minutes a result may be pending for, as of the period's end.
+pub fn Ledger.minutes(self, bank: Str, span: Period, limit: Size) -> List<Tally> {
   claim result.size == span.size()
-  claim every at, counted in result { counted == @tally_at(bank, span.start + at) }
+  claim every at, counted in result {
+    is_aged(counted, @tally_at(bank, span.start + at), span.start + at, span, limit)
+  }
 
-  List.filled_by(span.size(), at => @tally_at(bank, span.start + at))
+  List.filled_by(
+    span.size(),
+    at => aged(@tally_at(bank, span.start + at), span.start + at, span, limit),
+  )
 }
 
 pub fn Ledger.tally_at(self, bank: Str, minute: Minute) -> Tally {
@@ -62,7 +68,6 @@ pub fn Ledger.has_attempts(self, span: Period) -> Bool {
   @entries.any((slot, entry) => span.has(slot.minute) and entry.tally.attempts() > 0)
 }
 
-// `limit` is how many minutes a result may be pending for, as of the period's end.
 pub fn Ledger.total(self, span: Period, limit: Size) -> Tally {
   // Each attempt in the period is counted once, and under its own outcome.
   claim result.attempts() == @entries.entry_list().sum(each => {
@@ -92,6 +97,12 @@ pub fn Ledger.total(self, span: Period, limit: Size) -> Tally {
 
 fn aged(counted: Tally, minute: Minute, span: Period, limit: Size) -> Tally {
   Tally { ..counted, stuck: if minute < span.end - limit { counted.pending } else { 0 } }
+}
+
+// It has the fetched minute's attempts, and the right number of them are stuck.
+pub spec fn is_aged(counted: Tally, fetched: Tally, minute: Int, span: Period, limit: Int) -> Bool {
+  Tally { ..counted, stuck: 0 } == Tally { ..fetched, stuck: 0 }
+    and counted.stuck == stuck_in(fetched, minute, span, limit)
 }
 
 // A pending result is stuck if its minute ended at least the limit before the period's end.

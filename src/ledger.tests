@@ -9,7 +9,7 @@ test "a revision replaces its minute, in whichever order the two arrive" {
   }
 
   expect book.total(first_minutes, 5) == late.tally
-  expect book.minutes("058", first_minutes) == [Tally {}, late.tally, Tally {}]
+  expect book.minutes("058", first_minutes, 5) == [Tally {}, late.tally, Tally {}]
 }
 
 test "a result is stuck once its minute ended the limit before the period did" {
@@ -45,6 +45,6 @@ test "the total is that of the rows that nothing replaced" (rows: List<Fetched>)
   }
 
   expect book.total(first_minutes, 5) == expected
-  by_bank = book.banks(first_minutes).map(bank => tally.total(book.minutes(bank, first_minutes)))
+  by_bank = book.banks(first_minutes).map(bank => tally.total(book.minutes(bank, first_minutes, 5)))
   expect tally.total(by_bank) == expected
 }

@@ -393,7 +393,7 @@ test "the usual level comes from the day before" {
   })
 }
 
-test "pending results only become an incident when they're revised to faults" {
+test "waiting results become an incident when they're revised to faults" {
   with_gateways(() => {
     Peers.draw("058", "====P", "====P")
     run = run_command("")
@@ -404,6 +404,51 @@ test "pending results only become an incident when they're revised to faults" {
     }
 
     expect run_command("").stdout.contains("Call GTBank (058) (incident 1).")
+  })
+}
+
+test "a bank that leaves results stuck is blamed, until they're revised to successes" {
+  with_gateways(() => {
+    Peers.draw("058", "==XPPPPPPP", "===PPPPPP_")
+    run = run_command("")
+    expect run.exit_code == 1 and not run.stdout.contains("Warning")
+    expect run.stdout.contains("""
+      1. 09:53, OPEN: bank GTBank (058)
+         It failed through both gateways.
+         Through Alpha: 0 faults and 190 stuck in 700 attempts (27.1%), 475 waiting. Usually 5.0% (assumed).
+         Through Beta: 0 faults and 190 stuck in 600 attempts (31.7%), 380 waiting. Usually 5.0% (assumed).
+      """)
+
+    for minutes_ago in 1..=8 {
+      for gateway in ["alpha", "beta"] {
+        Peers.add(gateway, "058", minutes_ago, `{"00":100}`, revision: 2)
+      }
+    }
+
+    expect run_command("").exit_code == 0
+  })
+}
+
+test "an incident's figures only have the stuck and the waiting results if there are some" {
+  (alpha, figures) = each(
+    ("XP____X", "190 faults and 95 stuck in 300 attempts (95.0%)."),
+    ("X_____P", "95 faults in 200 attempts (47.5%), 95 waiting."),
+    ("XP____P", "95 faults and 95 stuck in 300 attempts (63.3%), 95 waiting."),
+  )
+  with_gateways(() => {
+    Peers.draw("058", alpha, "=======")
+    expect run_command("").stdout.contains("Through Alpha: {figures} Usually")
+  })
+}
+
+test "a connection that always leaves some results stuck is compared with that" {
+  with_gateways(() => {
+    Peers.add_old_attempt("beta")
+    Peers.add("alpha", "058", 6, `{"00":800,"09":200}`)
+    expect run_command("").exit_code == 1
+
+    for hours in [10, 20, 27] { Peers.add("alpha", "058", hours * 60, `{"00":82,"09":18}`) }
+    expect run_command("").exit_code == 0
   })
 }
 
@@ -539,7 +584,7 @@ test "a past outage's other route isn't said to have worked if it was silent or 
 }
 
 test "a busy route that can't be judged isn't just said to have too few results" {
-  outcomes = each(`{"00":880,"91":120}`, `{"00":800,"09":200}`)
+  outcomes = each(`{"00":880,"91":120}`, `{"00":880,"09":120}`)
   with_gateways(() => {
     Peers.draw("058", each("=====XXXXX", "XXXXX====="), "")
     for minutes_ago in 1..=10 { Peers.add("beta", "058", minutes_ago, outcomes) }
@@ -618,7 +663,7 @@ test "a gateway isn't called quiet if it has only mistakes, or couldn't be read"
 test "it takes 20 stuck results to get a warning" {
   pending = each(19, 20)
   with_gateways(() => {
-    Peers.add("beta", "058", 6, "\{\"09\":{pending}\}")
+    for at in 0..pending { Peers.add("beta", "058", 6 + at, `{"09":1}`) }
     expect run_command("").stdout.contains("stuck pending") == (pending == 20)
   })
 }
@@ -635,33 +680,52 @@ test "a gateway that has gone quiet is pointed out" {
   })
 }
 
-test "results that are stuck pending are pointed out, but blame nobody" {
+test "stuck results that are too thin to judge are pointed out, but blame nobody" {
   with_gateways(() => {
-    Peers.draw("057", "==PPPPPPPP", "=====PPPPP")
-    Peers.draw("058", "=P========", "==========")
+    for minutes_ago in 1..=25 { Peers.add("alpha", "057", minutes_ago, `{"09":1}`) }
+    for minutes_ago in 8..=30 { Peers.add("alpha", "058", minutes_ago, `{"09":1}`) }
+    Peers.draw("057", "", "=====PPPPP")
     run = run_command("")
     expect run.stdout.contains(
-      "Warning: Alpha has 380 results stuck pending from 09:51 to 09:54, for Zenith (057), GTBank (058)."
+      "Warning: Alpha has 43 results stuck pending from 09:30 to 09:54, for Zenith (057), GTBank (058)."
     )
     expect run.stdout.count("Warning") == 1 and run.stdout.contains("No open incident was found.")
   })
 }
 
-test "results that have been stuck for an hour get a warning with --last 5m" {
+test "the warning leaves out the minutes when a connection was down" {
+  with_gateways(() => {
+    for minutes_ago in 41..=60 { Peers.add("alpha", "057", minutes_ago, `{"09":1}`) }
+    Peers.draw("057", "=P" + "_".repeat(30), "=")
+    for minutes_ago in 1..=30 { Peers.add("alpha", "057", minutes_ago, `{"09":1}`) }
+    run = run_command("")
+    expect run.stdout.contains("1. 09:29, OPEN: connection from Alpha to Zenith (057)")
+    expect run.stdout.contains("Alpha has 20 results stuck pending from 09:00 to 09:19, for")
+  })
+}
+
+test "results that have been stuck for an hour are an incident with --last 5m" {
   with_gateways(() => {
     Peers.draw("057", "P".repeat(60), "=====")
-    expect run_command("--last 5m").stdout.contains("results stuck pending")
+    expect run_command("--last 5m").stdout.contains("1. 09:00, OPEN: connection from Alpha")
   })
 }
 
 test "however short the period, each blind spot that lasts until now gets its warning" {
   last = each(1..=16)
   with_gateways(() => {
-    for minutes_ago in 1..=20 { Peers.add("alpha", "057", minutes_ago, `{"09":2}`) }
+    // The good minutes keep the stuck ones from being judged.
+    for minutes_ago in 1..=20 {
+      is_stuck = minutes_ago is 6 | 8 | 10 | 12 | 15
+      Peers.add("alpha", "057", minutes_ago, if is_stuck { `{"09":4}` } else { `{"00":100}` })
+    }
+
+    for minutes_ago in 1..=20 { Peers.add("alpha", "058", minutes_ago, `{"09":2}`) }
     Peers.draw("057", "", "=" + "_".repeat(20))
     run = run_command("--last {last}m")
     expect run.stdout.contains("Warning: Beta has reported no attempts after 09:39.")
-    expect run.stdout.contains("to 09:54, for Zenith (057).")
+    expect run.stdout.contains("20 results stuck pending from 09:45 to 09:54, for Zenith (057).")
+    expect run.stdout.contains("1. 09:40, OPEN: connection from Alpha to GTBank (058)")
   })
 }
 

@@ -7,9 +7,13 @@ import ./tally { Tally }
 const codes = ["011", "033", "044", "057"]
 const span = Period { start: 5, end: 45 }
 
+fn random_limit(edit rng: random.Rng) -> Size {
+  rng.choice([1, 2, 3, 5, 5, 12, 60]) else panic("there are limits")
+}
+
 // Each connection has runs of every kind of traffic, and now and then all of them go down together.
 fn random_feed(name: Str, edit rng: random.Rng) -> Feed {
-  var source = Feed { name }
+  var source = Feed { name, stuck_after: random_limit(edit rng) }
   outage_start = rng.below(80)
   for bank in codes {
     var traffic = Traffic.busy
@@ -27,11 +31,15 @@ fn random_feed(name: Str, edit rng: random.Rng) -> Feed {
   source
 }
 
+fn as_of_the_end(counted: Tally, minute: Int, limit: Int) -> Tally {
+  Tally { ..counted, stuck: if minute + 1 + limit <= span.end { counted.pending } else { 0 } }
+}
+
 // Adds up the gateway's own rows for the minutes `from..to`.
 fn raw(source: Feed, bank: Size, from: Int, to: Int, field: fn(Tally) -> Int) -> Int {
   source.ledger.entries.entry_list().sum(row => {
     if row.key.bank == codes[bank] and from <= row.key.minute < to {
-      field(row.value.tally)
+      field(as_of_the_end(row.value.tally, row.key.minute, source.stuck_after))
     } else {
       0
     }
@@ -122,8 +130,8 @@ test "the printed timeline names each bank that failed in the period, or is sile
     stories = text.split_text("\n\n").filter(story => story.contains("Through {source.name}:"))
     named = stories.flat_map(story => banks_in(story))
     for bank, code in codes {
-      minutes = source.ledger.minutes(code, Period { start: 0, end: span.end })
-      failed = minutes.find_last_where(minute => minute.faults >= 20) else continue
+      minutes = source.ledger.minutes(code, Period { start: 0, end: span.end }, source.stuck_after)
+      failed = minutes.find_last_where(minute => minute.strikes() >= 20) else continue
       if failed >= start or minutes[failed + 1..].all(minute => minute.succeeded == 0) {
         expect named.has(bank)
       }
@@ -139,7 +147,7 @@ test "a route that's printed as working has fresh successes, and no fresh outage
     for line in text.lines().filter(line => line.contains("Route: {source.name} works")) {
       for bank in banks_in(line) {
         expect raw(source, bank, span.end - 5, span.end, row => row.succeeded) > 0
-        expect raw(source, bank, span.end - 5, span.end, row => row.faults) < 95
+        expect raw(source, bank, span.end - 5, span.end, row => row.faults + row.stuck) < 95
       }
     }
   }
@@ -159,11 +167,12 @@ test "an open incident is dated no earlier than a failure that it has had no bre
       else panic("an open incident has a time")
     for gateway in Gateway.all {
       for bank, code in codes {
-        later = feeds.of(gateway).ledger.minutes(code, Period { start: dated + 1, end: span.end })
-        before = feeds.of(gateway).ledger
-          .minutes(code, Period { start: incident.spell.last_failing, end: dated + 1 })
-        if incident.cause.covers(gateway, bank) and before.all(minute => minute.faults >= 20) {
-          expect (later.first()?.faults else 0) < 20
+        source = feeds.of(gateway)
+        minutes = source.ledger.minutes(code, findings.watched, source.stuck_after)
+        later = minutes[dated + 1..]
+        before = minutes[incident.spell.last_failing..dated + 1]
+        if incident.cause.covers(gateway, bank) and before.all(minute => minute.strikes() >= 20) {
+          expect (later.first()?.strikes() else 0) < 20
         }
       }
     }
@@ -178,13 +187,68 @@ test "customers' mistakes change no incident" (seed: Int) {
 }
 
 fn with_mistakes(source: Feed, edit rng: random.Rng) -> Feed {
-  var changed = Feed { name: source.name }
+  var changed = Feed { name: source.name, stuck_after: source.stuck_after }
   for slot, entry in source.ledger.entries {
     counted = Tally { ..entry.tally, mistakes: rng.below(200) }
     changed.ledger.record(slot, Entry { ..entry, tally: counted })
   }
 
   changed
+}
+
+test "revising stuck results to faults changes no incident, no route and no exit code" (seed: Int) {
+  var rng = random.new(seed)
+  feeds = Feeds { a: random_feed("Alpha", edit rng), b: random_feed("Beta", edit rng) }
+  revised = Feeds { a: stuck_to_faults(feeds.a, edit rng), b: stuck_to_faults(feeds.b, edit rng) }
+  start = rng.below(span.end)
+  before = report_from(feeds, start)
+  after = report_from(revised, start)
+  expect after.incidents == before.incidents
+  expect after.has_open_trouble() == before.has_open_trouble()
+  expect conclusions(after.text()) == conclusions(before.text())
+}
+
+// Revises none, some or all of each minute's stuck results.
+fn stuck_to_faults(source: Feed, edit rng: random.Rng) -> Feed {
+  var changed = Feed { name: source.name, stuck_after: source.stuck_after }
+  for slot, entry in source.ledger.entries {
+    was = as_of_the_end(entry.tally, slot.minute, source.stuck_after)
+    moved = rng.choice([0, rng.below(was.stuck + 1), was.stuck]) else panic("there are choices")
+    counted = Tally { ..was, faults: was.faults + moved, pending: was.pending - moved, stuck: 0 }
+    changed.ledger.record(slot, Entry { revision: 2, tally: counted })
+  }
+
+  changed
+}
+
+// Leaves out the lines that tell faults from stuck results.
+fn conclusions(text: Str) -> List<Text> {
+  counting: [Str] = ["Warning:", "Through ", "attempts ", "Alpha  ", "Beta  "]
+  text.lines()
+    .filter(line => not counting.any(lead => line.trim().starts_with(lead)))
+    .map(line => Text(line))
+}
+
+test "nobody is blamed for waiting results, however many there are" (seed: Int) {
+  var rng = random.new(seed)
+  feeds = Feeds { a: only_waiting("Alpha", edit rng), b: only_waiting("Beta", edit rng) }
+  findings = report_from(feeds, span.start)
+  expect findings.incidents.is_empty() and not findings.has_open_trouble()
+  expect not findings.text().contains("stuck pending")
+}
+
+// Every attempt succeeds, except that any number are pending in the minutes within the limit.
+fn only_waiting(name: Str, edit rng: random.Rng) -> Feed {
+  var source = Feed { name, stuck_after: random_limit(edit rng) }
+  for bank in codes {
+    for minute in 0..span.end {
+      pending = if minute >= span.end - source.stuck_after { rng.below(200) } else { 0 }
+      counted = Tally { succeeded: rng.below(30), pending }
+      source.ledger.record(Slot { bank, minute }, Entry { revision: 1, tally: counted })
+    }
+  }
+
+  source
 }
 
 test "it doesn't matter which gateway is A" (seed: Int) {
