@@ -37,16 +37,15 @@ pub fn Account.title(self) -> Text {
   "{from}{until}: {what}"
 }
 
-pub fn Account.details(self) -> List<Text> { @evidence() + @recovery() + @routes() }
+pub fn Account.details(self) -> List<Text> { @evidence() + @recovery() + @routes() + @caution() }
 
 fn Account.evidence(self) -> List<Text> {
   match @incident.cause {
     :gateway(gateway) => {
       hit = @banks_hit(gateway)
-      counted = tally.total(@state.banks.map(bank => @tally_of(bank.through(gateway))))
       [
         "{hit.size} of {@state.banks.size} banks failed through it: {names(hit)}.",
-        "Through {@name(gateway)}: {figures_text(counted)}.",
+        "Through {@name(gateway)}: {figures_text(@total())}.",
       ]
     }
     :bank(bank) => ["It failed through both gateways.", @figures(:a, bank), @figures(:b, bank)]
@@ -145,6 +144,13 @@ fn Account.detours(self, other: Gateway, banks: [read Bank]) -> List<Text> {
     .map(((lead, group)) => "{lead} {group.join(", ")}.")
 }
 
+// Sending a pending payment again by another route can pay twice.
+fn Account.caution(self) -> List<Text> {
+  pending = @total().pending
+  if not @is_open() or pending == 0 { return [] }
+  ["Don't resend what's pending ({pending.with_commas()}): it may still go through."]
+}
+
 // Returns the banks that had a failure through this gateway that the incident explains.
 fn Account.banks_hit(self, gateway: Gateway) -> List<read Bank> {
   end = @incident.reach.recovered else @state.size
@@ -167,6 +173,15 @@ fn Account.end(self) -> Size { @incident.spell.recovered else @state.size }
 
 fn Account.tally_of(self, route: Connection) -> Tally {
   tally.total(route.minutes[@incident.spell.start..@end()])
+}
+
+// Adds up all of the incident's figures.
+fn Account.total(self) -> Tally {
+  tally.total(match @incident.cause {
+    :gateway(gateway) => @state.banks.map(bank => @tally_of(bank.through(gateway)))
+    :bank(bank) => Gateway.all.map(gateway => @tally_of(@state.banks[bank].through(gateway)))
+    :connection(gateway, bank) => [@tally_of(@state.banks[bank].through(gateway))]
+  })
 }
 
 fn Account.name(self, gateway: Gateway) -> Text { @feeds.of(gateway).name }

@@ -441,6 +441,33 @@ test "an incident's figures only have the stuck and the waiting results if there
   })
 }
 
+test "an open incident ends by saying not to resend what's pending in its figures" {
+  (beta, other_alpha, cause, pending) = each(
+    ("=========P", "=========P", "connection", 190),
+    ("==X______P", "=========P", "bank", 285),
+    ("=========P", "==X______P", "gateway", 380),
+  )
+  with_gateways(() => {
+    Peers.draw("058", "==XP_____P", beta)
+    for bank in ["011", "033"] { Peers.draw(bank, other_alpha, "==========") }
+    run = run_command("")
+    expect run.stdout.contains("1. 09:52, OPEN: {cause}") and run.stdout.count("resend") == 1
+    expect run.stdout.contains(
+      ".\n   Don't resend what's pending ({pending}): it may still go through.\n\n"
+    )
+  })
+}
+
+test "nothing is said of resending if the incident is over, or its figures have nothing pending" {
+  (alpha, exit_code) = each(("PP========", 0), ("========XX", 1))
+  with_gateways(() => {
+    Peers.draw("058", alpha, "=========P")
+    run = run_command("")
+    expect run.exit_code == exit_code and run.stdout.contains("connection from Alpha")
+    expect not run.stdout.contains("resend")
+  })
+}
+
 test "a connection that always leaves some results stuck is compared with that" {
   with_gateways(() => {
     Peers.add_old_attempt("beta")

@@ -223,7 +223,7 @@ fn stuck_to_faults(source: Feed, edit rng: random.Rng) -> Feed {
 
 // Leaves out the lines that tell faults from stuck results.
 fn conclusions(text: Str) -> List<Text> {
-  counting: [Str] = ["Warning:", "Through ", "attempts ", "Alpha  ", "Beta  "]
+  counting: [Str] = ["Warning:", "Through ", "Don't resend", "attempts ", "Alpha  ", "Beta  "]
   text.lines()
     .filter(line => not counting.any(lead => line.trim().starts_with(lead)))
     .map(line => Text(line))
