@@ -37,8 +37,8 @@
   The period is fetched before its history.
 - A pending result is stuck if its minute ended at least its gateway's limit before the period's end,
   in the history too. Wherever a rule below judges faults, stuck results count with them.
-- A limit that's only spaces is unset. If `--stuck-after` is given twice, the last one stands, and both
-  have to be valid.
+- Spaces around a gateway's limit are ignored, so one that's only spaces is unset. If `--stuck-after`
+  is given twice, the last one stands, and both have to be valid.
 - The usual level needs three hours with 20 successes, faults and stuck results each, or else 5% is
   assumed. It's never over 25%, so a connection that's always far worse than that is always an incident.
 - An incident's figures leave out customer mistakes. The table of totals has them.

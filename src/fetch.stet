@@ -6,14 +6,15 @@ import time
 import web
 import ./feed { Feed, Page, Row }
 import ./ledger { Entry, Slot }
-import ./period { Period }
+import ./period { Period, WholeMinutes }
 
 const max_attempts = 3
 const min_attempt_time = 10s
 
-pub type Source { name: Text, api: web.Client }
+pub type Source { name: Text, stuck_after: Size, api: web.Client }
 
-pub fn configured_sources(time_limit: Duration) -> (Source, Source) {
+// `stuck_after` overrides both gateways' own limits.
+pub fn configured_sources(time_limit: Duration, stuck_after: WholeMinutes?) -> (Source, Source) {
   a = web.from_env(url: "GATEWAY_A_URL", bearer: "GATEWAY_A_TOKEN")
   b = web.from_env(url: "GATEWAY_B_URL", bearer: "GATEWAY_B_TOKEN")
 
@@ -26,10 +27,25 @@ pub fn configured_sources(time_limit: Duration) -> (Source, Source) {
     )
   }
 
+  limit_a = stuck_limit("GATEWAY_A_STUCK_AFTER", stuck_after)
+  limit_b = stuck_limit("GATEWAY_B_STUCK_AFTER", stuck_after)
   (
-    Source.new(name_or(Env.get("GATEWAY_A_NAME") else "", "Gateway A"), a, time_limit),
-    Source.new(name_or(Env.get("GATEWAY_B_NAME") else "", "Gateway B"), b, time_limit),
+    Source.new(name_or(Env.get("GATEWAY_A_NAME") else "", "Gateway A"), limit_a, a, time_limit),
+    Source.new(name_or(Env.get("GATEWAY_B_NAME") else "", "Gateway B"), limit_b, b, time_limit),
   )
+}
+
+// Returns the limit in minutes. A bad setting is refused even if it's overridden.
+fn stuck_limit(setting: Literal, override: WholeMinutes?) -> Size {
+  own = own_limit(setting)
+  limit = override else own else return feed.default_stuck_after
+  limit.seconds() / 60
+}
+
+fn own_limit(setting: Literal) -> WholeMinutes? {
+  if (try settings.text(setting)).is_blank() { return none }
+  WholeMinutes.of(try settings.duration(setting))
+    else fail settings.invalid(setting, "must be one or more whole minutes")
 }
 
 fn without_trailing_slashes(url: Str) -> Str {
@@ -47,15 +63,17 @@ fn name_or(name: Str, fallback: Str) -> Text {
   if name.is_blank() { fallback } else { name }
 }
 
-fn Source.new(name: Str, api: web.Client, time_limit: Duration) -> Source {
+fn Source.new(name: Str, stuck_after: Size, api: web.Client, time_limit: Duration) -> Source {
   retry = web.Retry { max_attempts, statuses: [429, 500, 502, 503, 504] }
   timeout = max(time_limit / max_attempts, min_attempt_time)
-  Source { name, api: web.Client { ..api, retry, timeout } }
+  Source { name, stuck_after, api: web.Client { ..api, retry, timeout } }
 }
 
 // Reads the periods in order. A gateway that's down may well not answer here either, so this
 // doesn't fail. It keeps the pages that came, and notes the problem.
 pub fn Source.read(self, spans: [Period], time_limit: Duration) -> Feed {
+  claim result.stuck_after == @stuck_after
+
   // No fetched row is lost, except to a revision that's at least as high.
   claim has_every_row(result)
 
@@ -71,7 +89,7 @@ pub fn Source.read(self, spans: [Period], time_limit: Duration) -> Feed {
     every span in spans { Source.read_pages(span: span) returned _ }
   }
 
-  var fetched = Feed { name: @name }
+  var fetched = Feed { name: @name, stuck_after: @stuck_after }
   _ = tasks.within(time_limit, () => {
     @read_spans(spans, edit fetched) catch e {
       fetched.problem = if tasks.is_canceled() {

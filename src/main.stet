@@ -1,4 +1,4 @@
-// outage [--last 3h] [--until TIME] [--timeout 1m]
+// outage [--last 3h] [--until TIME] [--stuck-after 5m] [--timeout 1m]
 //
 // Reads two payment gateways' counts, and says whose fault the failures are.
 import cli
@@ -8,7 +8,7 @@ import tasks
 import time
 import ./feed { Feed, Feeds }
 import ./fetch
-import ./period { Minute, Period }
+import ./period { Minute, Period, WholeMinutes }
 import ./report { Report }
 import ./usual
 
@@ -18,11 +18,10 @@ data Options is cli.Cli {
   last: WholeMinutes = 3h,  // how far back to look
   // look back from this time and not from now, as in 2027-01-08T14:00:00+01:00
   until: time.Timestamp?,
+  // how long a result may be pending, in place of each gateway's STUCK_AFTER (5m by default)
+  stuck_after: List<WholeMinutes>,
   timeout: TimeLimit = 1m,  // how long to spend reading the gateways
 }
-
-type WholeMinutes = Duration
-  where it >= 1m and it.micros() % 60_000_000 == 0, "must be one or more whole minutes"
 
 type TimeLimit = Duration where it > 0s, "must be more than 0s"
 
@@ -91,7 +90,10 @@ fn main() -> u8 {
 
   options = cli.read<Options>("outage") catch e { return cli.report(e) }
   (history, span) = options.periods(Clock.now()) catch e { return cli.report(e) }
-  (source_a, source_b) = fetch.configured_sources(options.timeout) catch e {
+
+  // --stuck-after is read as a list so that each use of it is checked, and not just the last.
+  stuck_after = options.stuck_after.last()
+  (source_a, source_b) = fetch.configured_sources(options.timeout, stuck_after) catch e {
     return io.report(Exit.bad_setting.code, "outage: {e}")
   }
 

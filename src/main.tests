@@ -620,6 +620,15 @@ test "a busy route that can't be judged isn't just said to have too few results"
   })
 }
 
+test "nor is a busy route whose results are waiting on a slow gateway" {
+  with_gateways(() => {
+    Peers.draw("058", each("=====XXXXX", "XXXXX====="), "")
+    for minutes_ago in 1..=10 { Peers.add("beta", "058", minutes_ago, `{"00":800,"09":200}`) }
+    expect run_command("GATEWAY_B_STUCK_AFTER=10m").stdout
+      .contains("the results through Beta are too few or too mixed for GTBank (058).")
+  })
+}
+
 test "a connection is listed as lagging only if it's over five minutes behind its gateway" {
   with_gateways(() => {
     fine = "=".repeat(14)
@@ -756,7 +765,55 @@ test "however short the period, each blind spot that lasts until now gets its wa
   })
 }
 
+test "the warning about stuck results uses the gateway's limit, and the one about silence doesn't" {
+  with_gateways(() => {
+    for minutes_ago in 6..=90 {
+      is_stuck = minutes_ago % 2 == 0
+      Peers.add("alpha", "057", minutes_ago, if is_stuck { `{"09":4}` } else { `{"00":100}` })
+    }
+
+    run = run_command("GATEWAY_A_STUCK_AFTER=1h --last 5m")
+    expect run.stdout.contains(
+      "Warning: Alpha has 20 results stuck pending from 08:50 to 08:58, for"
+    )
+    expect run.stdout.contains("Warning: Alpha has reported no attempts after 09:54.")
+  })
+}
+
 // ## Options and settings
+
+test "each gateway has its own limit, and --stuck-after overrides both" {
+  (given, stuck_a, stuck_b) = each(
+    ("", 65, 65),
+    ("GATEWAY_A_STUCK_AFTER=1m", 69, 65),
+    ("GATEWAY_A_STUCK_AFTER=120s GATEWAY_B_STUCK_AFTER=1h5m", 68, 5),
+    ("GATEWAY_A_STUCK_AFTER= GATEWAY_B_STUCK_AFTER='  '", 65, 65),
+    ("GATEWAY_A_STUCK_AFTER=1m GATEWAY_B_STUCK_AFTER=1h --stuck-after 15m", 55, 55),
+    ("--stuck-after 1m --stuck-after 15m", 55, 55),
+    ("--stuck-after 9000000h", 0, 0),
+  )
+  with_gateways(() => {
+    for minutes_ago in 1..=70 {
+      for gateway in ["alpha", "beta"] { Peers.add(gateway, "058", minutes_ago, `{"09":1}`) }
+    }
+
+    run = run_command(given)
+    expect totals(run, "Alpha") == "70 0 0 0 {70 - stuck_a} {stuck_a}"
+    expect totals(run, "Beta") == "70 0 0 0 {70 - stuck_b} {stuck_b}"
+  })
+}
+
+test "a bad limit is named and refused before any call, even if it's overridden" {
+  name = each("--stuck-after", "GATEWAY_A_STUCK_AFTER", "GATEWAY_B_STUCK_AFTER")
+  limit = each("0m", "90s", "-5m", "5", "soon", "99999999999999h")
+  override = each("", "--stuck-after 5m")
+  with_gateways(() => {
+    since = checkpoint()
+    run = run_command("{name}={limit} {override}")
+    expect run.exit_code == 2 and run.stdout == "" and since.outgoing_calls("GET").is_empty()
+    expect run.stderr.contains(name)
+  })
+}
 
 test "--last and --until choose the minutes" {
   with_gateways(() => {

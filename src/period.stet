@@ -4,6 +4,9 @@ import time
 // Minutes since the start of 1970, up to the end of the year 9999 in Lagos.
 pub type Minute = Int where 0 <= it < 4_223_371_620
 
+pub type WholeMinutes = Duration
+  where it >= 1m and it.micros() % 60_000_000 == 0, "must be one or more whole minutes"
+
 // `end` is the first minute that's left out.
 pub data Period { start: Minute, end: Minute } where start <= end
 
