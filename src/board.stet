@@ -110,6 +110,10 @@ pub fn Connection.last_worked(self, at: Size) -> Size? {
     at - 5 < then <= at and @is_working(then) and not @is_down(at)
   }
 
+  claim if result is some(then) {
+    every since in then + 1..at + 1 { not @is_working(since) }
+  }
+
   if @is_down(at) { return none }
   for then in reverse max(at + 1 - fresh_minutes, 0)..at + 1 {
     if @readings[then] is :suspect { return none }
@@ -117,6 +121,36 @@ pub fn Connection.last_worked(self, at: Size) -> Size? {
   }
 
   none
+}
+
+// Returns its latest working minute, if traffic could be sent this way now. A hang that's too new
+// to be stuck blames nobody, but rules that out. It's normal for the last minute to be waiting.
+pub fn Connection.last_usable(self) -> Size? {
+  require @minutes.size > 0
+  claim result == match @last_worked(@minutes.size - 1) {
+    some(then) if not @hangs_after(then) => then
+    else => none
+  }
+
+  now = @minutes.size - 1
+  then = try @last_worked(now)
+  if then == now { return then }
+
+  since = tally.total(@minutes[then + 1..now])
+  is_hung = since.waiting() >= verdict.min_attempts and since.waiting() * 2 > since.evidence()
+  if is_hung { none } else { then }
+}
+
+// Of its attempts after this minute, apart from mistakes and the last minute's, 20 or more are
+// waiting, and that's over half.
+pub spec fn Connection.hangs_after(self, then: Int) -> Bool {
+  if not (0 <= then < @minutes.size - 1) { return false }
+
+  since = @minutes[then + 1..@minutes.size - 1]
+  stuck = since.sum(minute => minute.stuck)
+  waiting = since.sum(minute => minute.pending) - stuck
+  others = stuck + since.sum(minute => minute.succeeded) + since.sum(minute => minute.faults)
+  waiting >= 20 and waiting > others
 }
 
 pub data Bank { code: Text, name: Text, a: Connection, b: Connection }

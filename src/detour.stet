@@ -19,19 +19,25 @@ pub fn judge(route: Connection, incident: Spell) -> Detour {
     at >= route.minutes.size - 5 and not route.is_down(route.minutes.size - 1)
   }
 
+  // Nobody is sent into a hang that began after the route's last working minute.
+  claim if result is :works(at) and incident.recovered is none {
+    not route.hangs_after(at)
+      and every since in at + 1..route.minutes.size { not route.is_working(since) }
+  }
+
   claim if result is :works(at) and incident.recovered is some(end) {
     incident.has(at) and every minute in incident.start..end { not route.is_down(minute) }
   }
 
   match incident.recovered {
     some(end) => throughout(route, incident.start, end)
-    none => as_of(route, route.minutes.size - 1)
+    none => at_present(route)
   }
 }
 
-fn as_of(route: Connection, now: Size) -> Detour {
-  if route.last_worked(now) is some(at) { return :works(at) }
-  if route.is_down(now) { :troubled } else { :unknown }
+fn at_present(route: Connection) -> Detour {
+  if route.last_usable() is some(at) { return :works(at) }
+  if route.is_down(route.minutes.size - 1) { :troubled } else { :unknown }
 }
 
 fn throughout(route: Connection, start: Size, end: Size) -> Detour {

@@ -583,6 +583,21 @@ test "with one gateway unread, no bank is blamed and no route is offered" {
   })
 }
 
+test "a route that has just hung is unclear, but still speaks for its gateway" {
+  with_gateways(() => {
+    for bank in ["011", "033"] { Peers.draw(bank, "=======XXX", "======PPPP") }
+    for bank in ["044", "057"] { Peers.draw(bank, "======PPPP", "=========P") }
+    run = run_command("")
+    expect run.stdout.contains("""
+      Call Alpha, about 011 (incident 1).
+      Call Alpha, about 033 (incident 2).
+      Connections at 10:00: 2 working, 2 not recovered, 4 unclear.
+      """)
+    expect run.stdout.count("Can't tell: the results through Beta") == 2
+    expect not run.stdout.contains("Route:")
+  })
+}
+
 test "when both gateways are down, neither is offered as a route" {
   with_gateways(() => {
     for bank in ["011", "033", "044"] { Peers.draw(bank, "==XXX", "==XXX") }

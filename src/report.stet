@@ -101,7 +101,7 @@ fn Report.summary(self) -> List<Text> {
 
   if lines.is_empty() { lines.push("No open incident was found.") }
 
-  working = @count_now((route, at) => route.last_worked(at) is not none)
+  working = @count_now((route, _) => route.last_usable() is not none)
   down = @count_now((route, at) => route.is_down(at))
   unknown = 2 * @state.banks.size - working - down
   lines.push(

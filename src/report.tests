@@ -139,7 +139,9 @@ test "the printed timeline names each bank that failed in the period, or is sile
   }
 }
 
-test "a route that's printed as working has fresh successes, and no fresh outage" (seed: Int) {
+test "a route that's printed as working has fresh successes, and no fresh outage or hang" (
+  seed: Int,
+) {
   var rng = random.new(seed)
   feeds = mixed_feeds(edit rng)
   text = report_from(feeds, span.start).text()
@@ -148,6 +150,10 @@ test "a route that's printed as working has fresh successes, and no fresh outage
       for bank in banks_in(line) {
         expect raw(source, bank, span.end - 5, span.end, row => row.succeeded) > 0
         expect raw(source, bank, span.end - 5, span.end, row => row.faults + row.stuck) < 95
+
+        // Nor has it hung, with nothing to show since.
+        waiting = raw(source, bank, span.end - 2, span.end - 1, row => row.pending - row.stuck)
+        expect waiting < 95 or raw(source, bank, span.end - 1, span.end, row => row.succeeded) >= 20
       }
     }
   }
