@@ -85,6 +85,7 @@ pub fn Connection.fails_apart_from(self, at: Size, is_excused: fn(Size) -> Bool)
 
   succeeded = pool.counted.succeeded + pool.counted.strikes() - strikes
   unexcused = Tally { succeeded, faults: strikes, pending: pool.counted.waiting() }
+  prove if strikes == pool.counted.strikes() { verdict.shows_trouble(unexcused, @usual.level) }
   verdict.judge(unexcused, @usual.level) == :failing
 }
 
