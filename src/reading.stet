@@ -34,6 +34,7 @@ pub fn read_minutes(minutes: [Tally], usual: Level) -> List<Reading> {
       if reading is :failing(_) or troubled[at] is :failing(_) { reading == troubled[at] }
     }
 
+    // No later pool overwrites a minute that decided by itself.
     invariant every at in 0..last { is_faithful(readings[at], minutes[at], usual) }
     invariant every at in earliest..last {
       troubled[at] is not :failing(_) and not verdict.shows_health(minutes[at], usual)
