@@ -15,14 +15,15 @@ Part of what the demo prints:
 
     1. 09:30 to 09:55 (25 minutes): bank Zenith (057)
        It failed through both gateways.
-       Through Alpha: 1,517 faults in 1,697 attempts (89.4%), 7 still pending. Usually 2.1%.
-       Through Beta: 1,402 faults in 1,572 attempts (89.2%), 4 still pending. Usually 2.0%.
+       Through Alpha: 1,517 faults and 7 stuck in 1,697 attempts (89.8%). Usually 2.4%.
+       Through Beta: 1,402 faults and 4 stuck in 1,572 attempts (89.4%). Usually 2.3%.
        No route was known to work.
 
     3. 11:38, OPEN: connection from Alpha to UBA (033)
-       Through Alpha: 490 faults in 993 attempts (49.3%), 23 still pending. Usually 5.9%.
+       Through Alpha: 490 faults and 4 stuck in 993 attempts (49.7%), 19 waiting. Usually 6.2%.
        Still failing as of 11:59.
        Route: Beta works for UBA (033).
+       Don't resend what's pending (23): it may still go through.
 
 For real gateways, set `GATEWAY_A_URL`, `GATEWAY_A_TOKEN`, `GATEWAY_B_URL` and `GATEWAY_B_TOKEN`, and
 if you like `GATEWAY_A_NAME` and `GATEWAY_B_NAME`. Times are printed in West Africa Time.
@@ -35,12 +36,26 @@ word alone would then be enough to blame a bank.
 |-|-|-|
 | `--last 45m` | 3h | How far back to look |
 | `--until 2027-01-07T14:00:00+01:00` | now | When to look back from |
+| `--stuck-after 15m` | each gateway's limit | How long a result may be pending |
 | `--timeout 5m` | 1m | How long to spend reading the gateways |
 
 It exits with 0 if it found no open trouble, 1 if an incident is open or a connection hasn't
 recovered, 2 for a bad option or setting, and 3 if a gateway couldn't be read in full. In that last
 case it still reports on what it got, under a line that says `INCOMPLETE`. A gateway with no attempts
 at all, in the period and the 24 hours before, counts as not read in full.
+
+## Waiting and stuck
+
+Each gateway has a limit, five minutes by default. A pending result is **stuck** if its minute ended at
+least that long before the period's end, and otherwise it's **waiting**. For a gateway that settles
+slowly, set `GATEWAY_A_STUCK_AFTER` or `GATEWAY_B_STUCK_AFTER`, as in `15m`. Blank means unset, and
+`--stuck-after` overrides both. A limit is one or more whole minutes, and anything else is refused,
+even if it's overridden.
+
+A stuck result is judged just as a fault is, and nobody is blamed for a waiting one. But either may
+still go through, so they're shown apart from the faults, and sending one again can pay twice.
+**An incident disappears from later runs if its stuck results turn into successes,** since only a
+minute's latest revision counts.
 
 ## What a gateway has to serve
 
@@ -58,10 +73,11 @@ A page can have up to 16 MiB, and a row up to 4,294,967,295 attempts.
 
 ## How it decides
 
-- **Usual** is a connection's median hourly share of faults in the 24 hours before the period.
+- **Usual** is a connection's median hourly share of faults and stuck results, in the 24 hours before
+  the period.
 - **Enough** is 20 attempts, not counting customer mistakes. Thin minutes are pooled, up to ten.
-- **Failing** is 10 points or more above usual, and far beyond chance, even if all pending succeed.
-- **Working** is at most 5 points above usual, even if all pending fail. Anything else is unclear.
+- **Failing** is 10 points or more above usual, and far beyond chance, even if all waiting succeed.
+- **Working** is at most 5 points above usual, even if all waiting fail. Anything else is unclear.
 - **Recovered** is five working minutes within ten, with no failing one among them.
 - **A gateway** is blamed when that takes fewer assumptions than blaming its banks one by one.
 - **A bank** is blamed for other failures, when one of its connections is failing, the other was
@@ -69,6 +85,9 @@ A page can have up to 16 MiB, and a row up to 4,294,967,295 attempts.
   So it's still found after you move its traffic. Its incident begins with the earliest such failure
   since either route last had a working minute, and ends when either recovers.
 - **A connection** is blamed for what's left, such as failing while the bank's other route worked.
+- **A route** is offered if it had a working minute in the last five, unless it's down or has hung
+  since. It has hung if 20 or more of those attempts are waiting, and that's over half, not counting
+  customer mistakes or the period's last minute. That makes it unclear, and changes nobody's blame.
 
 ## Its limits
 
@@ -82,9 +101,9 @@ A page can have up to 16 MiB, and a row up to 4,294,967,295 attempts.
 - **Nothing is saved between runs.** An outage that went silent before the history, which begins 27
   hours back by default, is forgotten, and the command can exit with 0. One that fills over half of the
   history can look usual, as 16 hours at 30% faults do. Both need a longer `--last`.
-- **Results that stay pending** are never an incident, and don't change the exit code. They get a
-  warning, but only if over half are stuck. A route is still said to work for four minutes after its
-  last working minute, even if every attempt since is pending.
+- **A hang is only an incident once it's past the limit,** so a longer limit means a later call. Until
+  then the exit code can be 0. Stuck results that are too thin to judge get a warning, but only if
+  there are 20, in minutes that are mostly stuck.
 
 ## What's proved
 
@@ -94,33 +113,37 @@ don't rule out a panic, or running out of memory: 30 days of 60 banks take 450 M
 
 - **Counting.** Each minute that's counted has the attempts of one fetched row, with the highest
   revision that was fetched for that bank and minute, and no fetched minute is lost. A period's total
-  counts each of its attempts once, under the outcome that the table gives its code. That the report
-  prints the right period's total is only tested.
+  counts each of its attempts once, under the outcome that the table gives its code. A pending one is
+  stuck if its minute is past the limit, and otherwise waiting. That the report prints the right
+  period's total, with the right gateway's limit, is only tested.
 - **Connections.** Every bank that has a row in the period or the 24 hours before is judged, once.
-  Its two connections hold its own minutes, one from each gateway, and each one's usual level is the
-  median of its own history, with the ceiling and the fallback in NOTES.md.
+  Its two connections hold its own minutes, one from each gateway, with the stuck results that that
+  gateway's limit gives. Each one's usual level is the median of its own history, with the ceiling and
+  the fallback in NOTES.md.
 - **Blame.** A bank is blamed only if its two connections were failing at most 30 minutes apart, with
-  no working minute on either in between. Each had a fault in its minute and was failing on enough
-  attempts of its own, with nine or more of those faults in minutes when the other wasn't working. The
-  incident begins with such a failure, and no minute works from then until the bank is blamed. A
-  gateway is blamed only if two or more of its connections were failing.
+  no working minute on either in between. Each had a fault or a stuck result in its minute and was
+  failing on enough attempts of its own, with nine or more of those faults and stuck results in minutes
+  when the other wasn't working. The incident begins with such a failure, and no minute works from then
+  until the bank is blamed. A gateway is blamed only if two or more of its connections were failing.
 - **Recovery.** A connection is down from a failing minute until its first recovery, and at no other
   time. An incident ends only in a minute when its cause was working, as it was in five of the ten
   minutes from then. For a bank, that takes one working connection. For a gateway, it takes at least
   one, and as many as are still down. A working minute has a success, and enough attempts with no
   failing minute among them. So neither silence nor fewer than 20 attempts in ten minutes can end
   anything. This is about one run, which doesn't know of an outage from before its history.
-- **Mistakes and pending results.** Customer mistakes change no verdict on a set of attempts. Nor is a
-  verdict of failing or working overturned by pending attempts going on to succeed or to be faults.
-  That mistakes change no whole incident is only tested.
+- **Mistakes and pending results.** Customer mistakes change no verdict on a set of attempts, and nor
+  does revising stuck results to faults. A verdict of failing or working isn't overturned by waiting
+  attempts going on to succeed, to be faults or to be stuck. That mistakes change no whole incident
+  is only tested. So is that revising stuck results to faults changes no incident, route or exit code.
 - **Nothing is left out.** Any run of up to ten minutes that shows trouble has a failing minute. Each
   failing minute in the period is in, or within five minutes of, an incident that covers its
   connection and that the report keeps, or else is pooled with a failing minute that is. A minute that
   shows trouble by itself is never pooled. A connection that's down at any time in the period has
   such an incident at some point in that outage.
 - **Routes.** A route is judged to work only if payments succeeded on it: in the last five minutes for
-  an open incident, or during one that's over. That a route which works is offered, that the report
-  asks about the right one, and that it prints the answer, are only tested.
+  an open incident, or during one that's over. For an open one, it also hasn't hung since its last
+  working minute. That a route which works is offered, that the report asks about the right one, and
+  that it prints the answer, are only tested.
 - **The exit code.** A gateway counts as read in full only if every page came, from the first to one
   with no `next`, for both the period and its history, and it has an attempt in one of those. A run
   that makes a report exits with 3 unless both were. Otherwise it exits with 0 if every incident has
@@ -133,6 +156,7 @@ A page's fields and ranges, as it's read, and the options and settings.
 ## What's only tested
 
 - That good options and settings are accepted, and that one gateway's, given twice, are refused.
+- Which limit each gateway gets, from the option and the settings.
 - The requests' URLs and tokens, reading JSON, retries and the time limit.
 - The table of response codes, which the proofs take on trust.
 - That the later of two rows with the same revision stands. That's only proved for adding one row.
@@ -140,6 +164,7 @@ A page's fields and ranges, as it's read, and the options and settings.
   ones are dropped.
 - That a bank is blamed whenever it should be, from its earliest failure, and never for faults through
   a gateway that was down.
-- All that's printed, including whom to call, the banks' names, the warnings and the `INCOMPLETE` line.
+- All that's printed, including whom to call, the banks' names, the figures, the line about resending,
+  the warnings and the `INCOMPLETE` line.
 
 The tests use fake gateways, and never a real one.
