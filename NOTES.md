@@ -2,10 +2,13 @@
 
 ## Open questions
 
-- **Should an incident that's all stuck results be worded differently?** Its figures never show a stuck
-  payment as failed, but the lines about its cause are those for faults, as in "It failed through both
-  gateways." And since the newest minutes are still waiting, a hang that's going on reads "Last seen
-  failing at 14:54", and not "Still failing".
+- **Is it right that `--short` isn't always "All clear." when there's nobody to call?** It names a
+  gateway that couldn't be read (rule 7) and a connection that hasn't recovered (rule 2), and it gives
+  the report's warnings, though those leave the exit code at 0.
+- **Should it give those connections and warnings beside its calls too?** It leaves them out to stay
+  short, so a line with a call may not have all of the trouble.
+- **Is "50.0% failed, 20.0% stuck" the wording that you want?** One share, called "failed", would break
+  rule 10, or else hide a hang.
 
 ## Rules that must always hold
 
@@ -21,7 +24,10 @@
 8. The exit code is never 0 unless both gateways reported attempts.
 9. A stuck result is never better news than a fault. Revising it to a fault changes no incident's
    cause or times, no route and no exit code.
-10. A stuck payment is never shown as failed.
+10. A stuck payment is never shown as failed. "It failed through both gateways" and "Last seen
+    failing" speak of a bank, a gateway or a connection, and not of any payment.
+11. The short form is exactly one line, whatever names the gateways send.
+12. It makes the same calls as the report, in the same order, and has the same exit code.
 
 ## Other rules
 
@@ -68,3 +74,7 @@
 - There's one if a connection has 20 or more stuck results in minutes that are mostly stuck, and in
   which it wasn't down. That looks at the period, or at the gateway's limit and ten minutes more if
   that's longer. Warnings don't change the exit code.
+- The short form's shares are of all the attempts in the incident's figures, so they count what's
+  waiting, and leave out customer mistakes. Faults and stuck results each get a share, if there are any.
+- An incident that was failing in the first minute of the history is "since 12:00 or earlier".
+- The short form says `INCOMPLETE` before any call, and leaves the reason to the report.
