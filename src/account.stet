@@ -20,9 +20,13 @@ pub fn Account.whom_to_call(self) -> Text {
   }
 }
 
+// For an open incident.
+pub fn Account.short_call(self) -> Text {
+  "Call {@whom_to_call()} (since {@start_text()}, {shares_text(@total())})."
+}
+
 pub fn Account.title(self) -> Text {
   start = @incident.spell.start
-  from = if start == 0 { "{@time(start)} or earlier" } else { @time(start) }
   until = match @incident.spell.recovered {
     some(end) => " to {@time(end)} ({(end - start).with_noun("minute", "minutes")})"
     none => ", OPEN"
@@ -34,7 +38,12 @@ pub fn Account.title(self) -> Text {
     :connection(gateway, bank) => "connection from {@name(gateway)} to {@state.banks[bank].name}"
   }
 
-  "{from}{until}: {what}"
+  "{@start_text()}{until}: {what}"
+}
+
+fn Account.start_text(self) -> Text {
+  start = @incident.spell.start
+  if start == 0 { "{@time(start)} or earlier" } else { @time(start) }
 }
 
 pub fn Account.details(self) -> List<Text> { @evidence() + @recovery() + @routes() + @caution() }
@@ -196,6 +205,14 @@ fn figures_text(counted: Tally) -> Text {
   stuck = if counted.stuck > 0 { " and {counted.stuck.with_commas()} stuck" } else { "" }
   waiting = if counted.waiting() > 0 { ", {counted.waiting().with_commas()} waiting" } else { "" }
   "{counted.faults.with_commas()} faults{stuck} in {counted.evidence().with_commas()} attempts ({share}){waiting}"
+}
+
+// A stuck payment may still go through, so it has a share of its own and isn't called failed.
+fn shares_text(counted: Tally) -> Text {
+  [(counted.faults, "failed"), (counted.stuck, "stuck")]
+    .filter(((count, _)) => count > 0)
+    .map(((count, word)) => "{percent(count, counted.evidence())} {word}")
+    .join(", ")
 }
 
 fn percent(part: Int, whole: Int) -> Text { "{(F64(part) * 100.0 / F64(whole)).to_fixed(1)}%" }

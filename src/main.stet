@@ -1,4 +1,4 @@
-// outage [--last 3h] [--until TIME] [--stuck-after 5m] [--timeout 1m]
+// outage [--last 3h] [--until TIME] [--stuck-after 5m] [--timeout 1m] [--short]
 //
 // Reads two payment gateways' counts, and says whose fault the failures are.
 import cli
@@ -21,6 +21,7 @@ data Options is cli.Cli {
   // how long a result may be pending, in place of each gateway's STUCK_AFTER (5m by default)
   stuck_after: List<WholeMinutes>,
   timeout: TimeLimit = 1m,  // how long to spend reading the gateways
+  short: Bool,              // print one line, for a chat channel, in place of the report
 }
 
 type TimeLimit = Duration where it > 0s, "must be more than 0s"
@@ -114,7 +115,12 @@ fn main() -> u8 {
     or b.ledger.has_an_attempt_in(history)
   feeds = Feeds { a, b }
   findings = Report(feeds, history, span)
-  for line in findings.text().lines() { Console.print(line) }
+  if options.short {
+    Console.print(findings.short_line())
+  } else {
+    for line in findings.text().lines() { Console.print(line) }
+  }
+
   exit_for(feeds.is_complete(), findings.has_open_trouble()).code
 }
 

@@ -699,6 +699,94 @@ test "a thin connection's outage is found, wherever it falls among the pools" {
   })
 }
 
+// ## The short form
+
+fn short_form(exit_code: Int, news: Str) -> CommandResult {
+  CommandResult { exit_code, stdout: "10:00 WAT: {news}\n" }
+}
+
+test "the short form is all clear on a quiet run, and when each incident is over" {
+  traffic = each("==========", "=XX=======")
+  with_gateways(() => {
+    Peers.draw("058", traffic, traffic)
+    expect run_command("--short") == short_form(0, "All clear.")
+  })
+}
+
+test "the short form has a sentence for each open incident, with all of its figures" {
+  with_gateways(() => {
+    for bank in ["011", "033", "044"] { Peers.draw(bank, "=".repeat(20), "=".repeat(20)) }
+    Peers.draw("057", "=XXXXXXXXXXXXXXXXXXX", "====================")
+    Peers.draw("058", "==========XXXXXX____", "==========XXXX=XXXXX")
+    expect run_command("--short") == short_form(
+      1,
+      "Call Alpha, about Zenith (057) (since 09:41, 95.0% failed). Call GTBank (058) (since 09:50, 89.2% failed).",
+    )
+  })
+}
+
+test "a gateway's share in the short form has its working banks too" {
+  with_gateways(() => {
+    for bank in ["011", "033", "044"] { Peers.draw(bank, "===XX", "=====") }
+    Peers.draw("058", "=====", "=====")
+    expect run_command("--short") == short_form(1, "Call Alpha (since 09:58, 71.8% failed).")
+  })
+}
+
+test "the short form never shows a stuck or a waiting payment as failed" {
+  (alpha, shares) = each(
+    ("XP____X", "63.3% failed, 31.7% stuck"),
+    ("X_____P", "47.5% failed"),
+    ("PPPPPPP", "27.1% stuck"),
+  )
+  with_gateways(() => {
+    Peers.draw("011", alpha, "=======")
+    Peers.draw("033", "=======", "=======")
+    expect run_command("--short") == short_form(1, "Call Alpha, about 011 (since 09:53, {shares}).")
+  })
+}
+
+test "the short form writes a time as the report does" {
+  (hours_ago, since) = each((11, "2027-02-28 23:00"), (27, "2027-02-28 07:00 or earlier"))
+  with_gateways(() => {
+    Peers.draw("033", "=", "=")
+    Peers.add("beta", "011", hours_ago * 60, `{"91":50}`)
+    expect run_command("--short")
+      == short_form(1, "Call Beta, about 011 (since {since}, 100.0% failed).")
+  })
+}
+
+test "the short form is one line, whatever a bank is called" {
+  escape = each(`\n`, `\r`, `\u000b`, `\f`, `\u001b`, `\u0085`, `\u2028`, `\u2029`)
+  row = `{"minute":"2027-03-01T08:59:00Z","bank":"058","bank_name":"GT?Bank","revision":1,"outcomes":{"91":50}}`
+  with_gateways(() => {
+    Peers.draw("033", "=", "=")
+    set_peer_behavior("beta", Behavior { body: "\{\"rows\":[{row.replace("?", escape)}]\}" })
+    expect run_command("--short")
+      == short_form(1, "Call Beta, about GT\u{fffd}Bank (058) (since 09:59, 100.0% failed).")
+  })
+}
+
+test "--short works with the other options" {
+  with_gateways(() => {
+    Peers.draw("011", "=PP=======", "==========")
+    options = "--last 1m --short --until 2027-03-01T08:53:59Z --timeout 5m"
+    expect run_command(options).stdout == "09:53 WAT: All clear.\n"
+    expect run_command("{options} --stuck-after 1m").stdout
+      == "09:53 WAT: Call Alpha, about 011 (since 09:51, 47.5% stuck).\n"
+  })
+}
+
+test "--short takes no value, and a bad option or setting is refused as it is without it" {
+  bad = each("--last 0m", "--until 2027-03-02T00:00:00Z", "GATEWAY_A_TOKEN=", "--short=true", "yes")
+  with_gateways(() => {
+    since = checkpoint()
+    run = run_command("{bad} --short")
+    expect run.exit_code == 2 and run.stdout == "" and since.outgoing_calls("GET").is_empty()
+    expect run == run_command(bad)
+  })
+}
+
 // ## Blind spots
 
 test "a gateway isn't called quiet if it has only mistakes, or couldn't be read" {

@@ -71,6 +71,22 @@ pub fn Report.text(self) -> Text {
     .join("\n")
 }
 
+// The short form, without a newline at its end.
+pub fn Report.short_line(self) -> Text {
+  // No name can break the line.
+  claim every byte in result.bytes { byte >= ' ' }
+
+  sentences = @short_calls()
+  news: Text = if sentences.is_empty() { "All clear." } else { sentences.join(" ") }
+  printf.replace_control_chars("{period.time_text(@span.end)} WAT: {news}")
+}
+
+fn Report.short_calls(self) -> List<Text> {
+  @incidents
+    .filter(incident => incident.spell.recovered is none)
+    .map(incident => Account(incident, @watched, @feeds, @state).short_call())
+}
+
 fn Report.heading(self) -> List<Text> {
   start = "{period.date_text(@span.start)} {period.time_text(@span.start)}"
   end = "{period.date_text(@span.end)} {period.time_text(@span.end)}"

@@ -272,3 +272,20 @@ fn unnumbered_lines(text: Str) -> List<Text> {
     .map(line => Text(line.cut_text(" (incident").0.trim_chars(ascii_set("0123456789"))))
     .sorted()
 }
+
+fn any_feeds(edit rng: random.Rng) -> Feeds {
+  if rng.chance(0.5) { return mixed_feeds(edit rng) }
+  Feeds { a: ragged_feed("Alpha", edit rng), b: ragged_feed("Beta", edit rng) }
+}
+
+// Returns whom the text says to call. `ending` is what follows each name.
+fn calls_in(text: Str, ending: Str) -> List<Text> {
+  text.split_text("Call ").list()[1..].map(call => Text(call.cut_text(ending).0))
+}
+
+test "the short form makes the report's calls, in the same order" (seed: Int) {
+  var rng = random.new(seed)
+  feeds = any_feeds(edit rng)
+  findings = report_from(feeds, rng.below(span.end))
+  expect calls_in(findings.short_line(), " (since ") == calls_in(findings.text(), " (incident ")
+}

@@ -60,7 +60,8 @@ def check_a_row_of_absurd_counts():
 
 
 def check_usage():
-    assert "GATEWAY_A_URL" in subprocess.check_output([PROGRAM, "--help"], text=True)
+    usage = subprocess.check_output([PROGRAM, "--help"], text=True)
+    assert "GATEWAY_A_URL" in usage and "--short" in usage, usage
     settings = {name: value for name, value in os.environ.items() if name != "GATEWAY_A_URL"}
     result = subprocess.run([PROGRAM], env=settings, capture_output=True, text=True)
     assert result.returncode == 2 and "GATEWAY_A_URL" in result.stderr, result
