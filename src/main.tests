@@ -767,6 +767,52 @@ test "the short form is one line, whatever a bank is called" {
   })
 }
 
+test "the short form names a gateway that couldn't be read, before any call" {
+  (alpha, call) = each(("==", ""), ("=X", " Call Alpha, about 011 (since 09:59, 95.0% failed)."))
+  with_gateways(() => {
+    Peers.draw("011", alpha, "")
+    expected = short_form(3, "INCOMPLETE: couldn't read all of Beta's counts.{call}")
+    expect run_command("--short") == expected
+
+    Peers.draw("011", "", "==")
+    set_peer("beta", each(:down, :stall, :status(401)))
+    expect run_command("--short") == expected
+
+    set_peer("alpha", :down)
+    expect run_command("--short --until 2027-03-01T09:00:00Z")
+      == short_form(3, "INCOMPLETE: couldn't read all of Alpha's counts or Beta's counts.")
+  })
+}
+
+test "with nobody to call, the short form names the connections that haven't recovered" {
+  with_gateways(() => {
+    fine = "=".repeat(16)
+    for bank in ["011", "033"] { Peers.draw(bank, "=XX=============", fine) }
+    for bank in ["044", "057"] { Peers.draw(bank, "=XX_____________", fine) }
+    expect run_command("--short")
+      == short_form(1, "Not seen to recover: Alpha to 044, Alpha to Zenith (057).")
+
+    Peers.draw("058", "=", "X")
+    expect run_command("--short")
+      == short_form(1, "Call Beta, about GTBank (058) (since 09:59, 95.0% failed).")
+  })
+}
+
+test "with nobody to call, the short form gives the report's warnings" {
+  with_gateways(() => {
+    Peers.draw("033", "=====_____", "==========")
+    for minutes_ago in 6..=25 { Peers.add("beta", "011", minutes_ago, `{"09":1}`) }
+    expect run_command("--short") == short_form(
+      0,
+      "Warning: Alpha has reported no attempts after 09:54. Warning: Beta has 20 results stuck pending from 09:35 to 09:54, for 011.",
+    )
+
+    Peers.draw("044", "", "X")
+    expect run_command("--short")
+      == short_form(1, "Call Beta, about 044 (since 09:59, 95.0% failed).")
+  })
+}
+
 test "--short works with the other options" {
   with_gateways(() => {
     Peers.draw("011", "=PP=======", "==========")

@@ -76,15 +76,53 @@ pub fn Report.short_line(self) -> Text {
   // No name can break the line.
   claim every byte in result.bytes { byte >= ' ' }
 
-  sentences = @short_calls()
+  sentences = @bad_news()
   news: Text = if sentences.is_empty() { "All clear." } else { sentences.join(" ") }
   printf.replace_control_chars("{period.time_text(@span.end)} WAT: {news}")
+}
+
+// Returns the short form's sentences. Having nobody to call isn't enough for an all-clear.
+fn Report.bad_news(self) -> List<Text> {
+  claim if result.is_empty() {
+    @feeds.a.problem is none and @feeds.b.problem is none and @is_all_over()
+  }
+
+  var sentences = List<Text>()
+  if not @feeds.is_complete() {
+    sentences.push("INCOMPLETE: couldn't read all of {@unread()}.")
+  }
+
+  calls = @short_calls()
+  if not calls.is_empty() { return sentences + calls }
+
+  if @has_open_trouble() { sentences.push("Not seen to recover: {@still_down()}.") }
+  sentences + @warnings(:a) + @warnings(:b)
 }
 
 fn Report.short_calls(self) -> List<Text> {
   @incidents
     .filter(incident => incident.spell.recovered is none)
     .map(incident => Account(incident, @watched, @feeds, @state).short_call())
+}
+
+fn Report.unread(self) -> Text {
+  Gateway.all
+    .filter(gateway => @feeds.of(gateway).problem is not none)
+    .map(gateway => "{@feeds.of(gateway).name}'s counts")
+    .join(" or ")
+}
+
+fn Report.still_down(self) -> Text {
+  var routes = List<Text>()
+  for bank in @state.banks {
+    for gateway in Gateway.all {
+      if bank.through(gateway).is_down(@state.size - 1) {
+        routes.push("{@feeds.of(gateway).name} to {bank.name}")
+      }
+    }
+  }
+
+  routes.join(", ")
 }
 
 fn Report.heading(self) -> List<Text> {
@@ -97,12 +135,15 @@ fn Report.heading(self) -> List<Text> {
       lines.push("INCOMPLETE: couldn't read all of {source.name}'s counts: {problem}")
     }
 
-    for warning in blind_spot.warnings(@state, gateway, source, @watched, @span) {
-      lines.push("Warning: {warning}")
-    }
+    lines += @warnings(gateway)
   }
 
   lines
+}
+
+fn Report.warnings(self, gateway: Gateway) -> List<Text> {
+  blind_spot.warnings(@state, gateway, @feeds.of(gateway), @watched, @span)
+    .map(warning => "Warning: {warning}")
 }
 
 fn Report.summary(self) -> List<Text> {

@@ -274,8 +274,13 @@ fn unnumbered_lines(text: Str) -> List<Text> {
 }
 
 fn any_feeds(edit rng: random.Rng) -> Feeds {
-  if rng.chance(0.5) { return mixed_feeds(edit rng) }
-  Feeds { a: ragged_feed("Alpha", edit rng), b: ragged_feed("Beta", edit rng) }
+  b = match rng.below(3) {
+    0 => random_feed("Beta", edit rng)
+    1 => ragged_feed("Beta", edit rng)
+    else => only_waiting("Beta", edit rng)
+  }
+
+  Feeds { a: ragged_feed("Alpha", edit rng), b }
 }
 
 // Returns whom the text says to call. `ending` is what follows each name.
@@ -288,4 +293,16 @@ test "the short form makes the report's calls, in the same order" (seed: Int) {
   feeds = any_feeds(edit rng)
   findings = report_from(feeds, rng.below(span.end))
   expect calls_in(findings.short_line(), " (since ") == calls_in(findings.text(), " (incident ")
+}
+
+test "the short form is all clear just when the report has nothing to worry about" (seed: Int) {
+  var rng = random.new(seed)
+  var feeds = any_feeds(edit rng)
+  if rng.chance(0.1) { feeds.a.problem = "it's down" }
+  if rng.chance(0.1) { feeds.b.problem = "it's down" }
+  findings = report_from(feeds, rng.below(span.end))
+  text = findings.text()
+  worries: [Str] = ["Call ", "INCOMPLETE", "Warning", "hasn't been seen to recover"]
+  expect findings.short_line().contains("All clear")
+    == not worries.any(worry => text.contains(worry))
 }
