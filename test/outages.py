@@ -42,13 +42,14 @@ def traffic_with(*changes):
     return traffic
 
 
-def run(traffic, *options, settings=(), revised=None):
+def run(traffic, *options, settings=(), revised=None, names=None):
     """`revised` has the outcomes of the minutes that are also sent at a higher revision."""
     served = gateways.Gateways()
     served.rows = lambda asked, start, end: [
         {
             "minute": datetime.datetime.fromtimestamp(minute * 60, datetime.timezone.utc).isoformat(),
             "bank": bank,
+            **({"bank_name": names[bank]} if bank in (names or {}) else {}),
             "revision": revision,
             "outcomes": outcomes,
         }
@@ -200,11 +201,12 @@ def check_a_hung_gateway():
     )
 
 
-def check_bad_limits():
+def check_bad_options():
     for given, name in [
         ('"$PROGRAM" --stuck-after 0m', "--stuck-after"),
         ('"$PROGRAM" --stuck-after 90s', "--stuck-after"),
         ('GATEWAY_A_STUCK_AFTER=soon "$PROGRAM"', "GATEWAY_A_STUCK_AFTER"),
+        (f'"$PROGRAM" --short --until {UNTIL} --last 0m', "--last"),
     ]:
         served, calls = gateways.Gateways(), []
         served.page = calls.append
@@ -245,12 +247,47 @@ def check_a_thin_hang():
     expect(later, 0, [], "Warning: Alpha has 30 results stuck pending from 14:20 to 14:49, for 058.")
 
 
+def expect_short(traffic, exit_code, news, *options, names=None):
+    result = run(traffic, "--short", *options, names=names)
+    assert (result.returncode, result.stdout, result.stderr) == (exit_code, f"15:00 WAT: {news}\n", ""), result
+
+
+def check_the_short_form():
+    expect_short(all_traffic_with(), 0, "All clear.")
+
+    gateway = all_traffic_with(*[("alpha", bank, "14:30", BAD) for bank in BANKS])
+    expect_short(gateway, 1, "Call Alpha (since 14:30, 90.0% failed).")
+
+    uneven = all_traffic_with(("alpha", "058", "14:20", BAD), *beta("14:20", {"91": 150, "00": 150}))
+    for options in ([], ["--last", "10m"]):
+        expect_short(uneven, 1, "Call 058 (since 14:20, 60.0% failed).", *options)
+
+    over = [(name, "044", *change) for name in ("alpha", "beta") for change in (("13:00", BAD), ("13:20", GOOD))]
+    expect_short(all_traffic_with(*over), 0, "All clear.")
+
+    half = [(name, "033", "14:40", {"91": 50, "00": 50, "51": 25}) for name in ("alpha", "beta")]
+    expect_short(
+        all_traffic_with(*over, ("alpha", "058", "14:10", BAD), *half),
+        1,
+        "Call Alpha, about 058 (since 14:10, 90.0% failed). Call 033 (since 14:40, 50.0% failed).",
+    )
+
+    overnight = {("beta", "058", minute): BAD for minute in range(minute_at("23:30") - 24 * 60, END)}
+    expect_short(
+        {**all_traffic_with(), **overnight},
+        1,
+        "Call Beta, about GTBank (058) (since 2027-01-06 23:30, 90.0% failed).",
+        names={"058": "GTBank"},
+    )
+
+
 check_failovers()
 check_an_empty_gateway()
 check_a_doubled_gateway()
 check_a_hung_bank()
 check_a_hung_gateway()
-check_bad_limits()
+check_bad_options()
 check_a_hung_route()
 check_a_bank_that_always_leaves_some_pending()
 check_a_thin_hang()
+check_the_short_form()
