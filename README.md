@@ -38,11 +38,29 @@ word alone would then be enough to blame a bank.
 | `--until 2027-01-07T14:00:00+01:00` | now | When to look back from |
 | `--stuck-after 15m` | each gateway's limit | How long a result may be pending |
 | `--timeout 5m` | 1m | How long to spend reading the gateways |
+| `--short` | off | Print one line in place of the report |
 
 It exits with 0 if it found no open trouble, 1 if an incident is open or a connection hasn't
 recovered, 2 for a bad option or setting, and 3 if a gateway couldn't be read in full. In that last
 case it still reports on what it got, under a line that says `INCOMPLETE`. A gateway with no attempts
 at all, in the period and the 24 hours before, counts as not read in full.
+
+## One line for a chat channel
+
+`--short` prints the period's end, and a sentence for each of the report's calls, in the same order.
+The exit code is the same too. Each share is of all of the incident's figures together, and stuck
+results get their own, since they haven't failed.
+
+    15:00 WAT: All clear.
+    15:00 WAT: Call Alpha, about 058 (since 14:10, 90.0% failed). Call 033 (since 14:40, 50.0% failed).
+    15:00 WAT: Call Beta (since 14:20, 10.0% failed, 39.4% stuck).
+
+It always says if a gateway couldn't be read in full. With nobody to call, it gives any connections
+that haven't recovered, and any warnings, in place of "All clear."
+
+    15:00 WAT: INCOMPLETE: couldn't read all of Beta's counts.
+    15:00 WAT: Not seen to recover: Alpha to 058.
+    15:00 WAT: Warning: Beta has reported no attempts after 14:20.
 
 ## Waiting and stuck
 
@@ -108,8 +126,8 @@ A page can have up to 16 MiB, and a row up to 4,294,967,295 attempts.
 ## What's proved
 
 The proofs run from the pages that the HTTP client returns to the report's list of incidents and
-the exit code. They stop short of the printed text. They're about runs that finish, and
-don't rule out a panic, or running out of memory: 30 days of 60 banks take 450 MB or more.
+the exit code. Apart from the short form, they stop short of the text. They're about runs that finish,
+and don't rule out a panic, or running out of memory: 30 days of 60 banks take 450 MB or more.
 
 - **Counting.** Each minute that's counted has the attempts of one fetched row, with the highest
   revision that was fetched for that bank and minute, and no fetched minute is lost. A period's total
@@ -147,7 +165,11 @@ don't rule out a panic, or running out of memory: 30 days of 60 banks take 450 M
 - **The exit code.** A gateway counts as read in full only if every page came, from the first to one
   with no `next`, for both the period and its history, and it has an attempt in one of those. A run
   that makes a report exits with 3 unless both were. Otherwise it exits with 0 if every incident has
-  ended and no connection is down, and with 1 if not.
+  ended and no connection is down, and with 1 if not. That's so with `--short` too.
+- **The short form.** Its text has no line feed, carriage return or other character below a space,
+  whatever the names. It has something to say unless both gateways were read in full, every incident
+  has ended and no connection is down. That "All clear." is kept for when it has nothing to say is only
+  tested. So is that Unicode's other line breaks are replaced, and that nothing else is printed.
 
 ## What's checked as it runs
 
@@ -165,6 +187,6 @@ A page's fields and ranges, as it's read, and the options and settings.
 - That a bank is blamed whenever it should be, from its earliest failure, and never for faults through
   a gateway that was down.
 - All that's printed, including whom to call, the banks' names, the figures, the line about resending,
-  the warnings and the `INCOMPLETE` line.
+  the warnings and the `INCOMPLETE` line, and that the short form makes the report's calls, in order.
 
 The tests use fake gateways, and never a real one.
