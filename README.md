@@ -129,35 +129,40 @@ The proofs run from the pages that the HTTP client returns to the report's list 
 the exit code. Apart from the short form, they stop short of the text. They're about runs that finish,
 and don't rule out a panic, or running out of memory: 30 days of 60 banks take 450 MB or more.
 
-- **Counting.** Each minute that's counted has the attempts of one fetched row, with the highest
-  revision that was fetched for that bank and minute, and no fetched minute is lost. A period's total
-  counts each of its attempts once, under the outcome that the table gives its code. A pending one is
-  stuck if its minute is past the limit, and otherwise waiting. That the report prints the right
-  period's total, with the right gateway's limit, is only tested.
-- **Connections.** Every bank that has a row in the period or the 24 hours before is judged, once.
-  Its two connections hold its own minutes, one from each gateway, with the stuck results that that
-  gateway's limit gives. Each one's usual level is the median of its own history, with the ceiling and
-  the fallback in NOTES.md.
-- **Blame.** A bank is blamed only if its two connections were failing at most 30 minutes apart, with
-  no working minute on either in between. Each had a fault or a stuck result in its minute and was
-  failing on enough attempts of its own, with nine or more of those faults and stuck results in minutes
-  when the other wasn't working. The incident begins with such a failure, and no minute works from then
-  until the bank is blamed. A gateway is blamed only if two or more of its connections were failing.
+A minute is marked as failing or working only on the evidence that "How it decides" asks for, and it
+always is if it has that evidence by itself. That thin minutes of successes get marked as working, by
+pooling them, is only tested. The rules below speak of minutes as they were marked.
+
+- **Counting.** No fetched minute is lost, and each is counted from one row, with the highest revision
+  that was fetched for that bank and minute. A period's total counts each attempt once, under the
+  outcome that the table gives its code. A pending one is stuck if its minute is past the limit, and
+  otherwise waiting. That the report prints the right period's total, with the right gateway's limit,
+  is only tested.
+- **Connections.** Every bank that has a row in the period or the 24 hours before is judged, once. Each
+  of its connections is judged on its own minutes, with its own gateway's limit. Its usual level is the
+  median of its own history, with the ceiling and the fallback in NOTES.md.
+- **Blaming a bank.** A bank is blamed only if its two connections were failing at most 30 minutes
+  apart, with no working minute on either in between. Each needs enough attempts of its own, with nine
+  or more faults and stuck results that came while the other wasn't working. The incident begins with
+  such a failure, and neither connection works from then until the bank is blamed.
+- **Blaming a gateway.** A gateway is blamed only if two or more of its connections were failing in the
+  same minute. That its healthy connections count in its favor is only tested.
 - **Recovery.** A connection is down from a failing minute until its first recovery, and at no other
   time. An incident ends only in a minute when its cause was working, as it was in five of the ten
   minutes from then. For a bank, that takes one working connection. For a gateway, it takes at least
   one, and as many as are still down. A working minute has a success, and enough attempts with no
   failing minute among them. So neither silence nor fewer than 20 attempts in ten minutes can end
   anything. This is about one run, which doesn't know of an outage from before its history.
-- **Mistakes and pending results.** Customer mistakes change no verdict on a set of attempts, and nor
-  does revising stuck results to faults. A verdict of failing or working isn't overturned by waiting
-  attempts going on to succeed, to be faults or to be stuck. That mistakes change no whole incident
-  is only tested. So is that revising stuck results to faults changes no incident, route or exit code.
-- **Nothing is left out.** Any run of up to ten minutes that shows trouble has a failing minute. Each
-  failing minute in the period is in, or within five minutes of, an incident that covers its
-  connection and that the report keeps, or else is pooled with a failing minute that is. A minute that
-  shows trouble by itself is never pooled. A connection that's down at any time in the period has
-  such an incident at some point in that outage.
+- **Mistakes and pending results.** Whether a set of attempts is failing or working doesn't depend on
+  customer mistakes, or on revising stuck results to faults. A set that's failing or working stays so,
+  however its waiting results turn out. None of this is proved of whole incidents. That mistakes change
+  no incident, and such revisions no incident, route or exit code, is only tested. **Waiting results can
+  change whom you're told to call,** since a healthy connection is unclear while too many are waiting.
+- **No failure is left out.** If up to ten minutes in a row of a connection's attempts add up to
+  failing, at least one of them is marked as failing. Each failing minute in the period is in, or
+  within five minutes of, a listed incident for that connection, its bank or its gateway. For thin
+  minutes that were pooled, that's proved of one failing minute in the pool. A connection that's down
+  at any time in the period has such an incident at some point in that outage.
 - **Routes.** A route is judged to work only if payments succeeded on it: in the last five minutes for
   an open incident, or during one that's over. For an open one, it also hasn't hung since its last
   working minute. That a route which works is offered, that the report asks about the right one, and
@@ -166,10 +171,11 @@ and don't rule out a panic, or running out of memory: 30 days of 60 banks take 4
   with no `next`, for both the period and its history, and it has an attempt in one of those. A run
   that makes a report exits with 3 unless both were. Otherwise it exits with 0 if every incident has
   ended and no connection is down, and with 1 if not. That's so with `--short` too.
-- **The short form.** Its text has no line feed, carriage return or other character below a space,
-  whatever the names. It has something to say unless both gateways were read in full, every incident
-  has ended and no connection is down. That "All clear." is kept for when it has nothing to say is only
-  tested. So is that Unicode's other line breaks are replaced, and that nothing else is printed.
+- **The short form.** No name can put a line feed or a carriage return in the line. That Unicode's
+  other line breaks are replaced, and that nothing else is printed, is only tested. The line is made
+  from a list of bad news, which is never empty if a gateway wasn't read in full, an incident is open
+  or a connection is down. What's in that list is only tested, and so is that the line says
+  "All clear." only when it's empty.
 
 ## What's checked as it runs
 
