@@ -90,3 +90,113 @@ Each of these follows README.md or NOTES.md, but could hurt. Unless it says othe
   third try. Whatever couldn't be read gave `INCOMPLETE` and exit 3.
 - Names with line breaks, Unicode separators, escapes and accents; and odd options, times and settings.
 - 30 days of 60 banks, with flapping, silence or thin failures, took 8 to 17 seconds of CPU.
+
+## 2027-01-08, a second look, of commit 850bfb4
+
+Three more bugs were found, and the one above isn't fixed yet. The setup is as above, with the same ten
+banks, and each run has `--short` unless it quotes the report.
+
+### Bug 1: moving two failing banks to a standby gateway gets both gateways called, and neither bank
+
+**Input.** Alpha carries all ten banks, and Beta is a standby with no rows until 14:30. Banks 033 and
+058 are bad through Alpha from 14:20 to 14:29, and then have no rows there. From 14:30 they're bad
+through Beta.
+
+**Right answer.** Call 033 and 058, since 14:20. SPEC.md asks for the simplest explanation, and README.md
+says that a gateway is blamed "when that takes fewer assumptions than blaming its banks one by one", and
+that a bank is "still found after you move its traffic". Two banks explain every failure, and the
+program gives three causes. It does call the bank if only 058 is down and moved. It also calls just the
+two banks if they go on failing through Alpha, so it's the move that loses them.
+
+**What it did.**
+
+    15:00 WAT: Call Alpha, about 033 (since 14:20, 90.0% failed). Call Alpha, about 058 (since 14:20, 90.0% failed). Call Beta (since 14:30, 90.0% failed).
+
+Three more inputs show it:
+
+- **The banks come back.** If both are good through Beta from 14:40, there's nobody to call, but it goes
+  on making the two calls to Alpha, and the timeline has a past outage of Beta's.
+- **Beta is seen to work.** Beta carries good minutes to 011 throughout, and 033, 044 and 058 fail and
+  are moved as above. It calls Alpha about each of the three, and Beta, and no bank.
+- **The outages are over an hour apart.** 033 is bad from 13:00 and moved at 13:10, and 058 is as above.
+  It calls "033", "Alpha, about 058" and "Beta", where the right calls are the two banks.
+
+### Bug 2: with thin but healthy banks, whom to call depends on `--last`, or on a minute hours ago
+
+**Input.** Banks 033, 044 and 058 are bad through both gateways from 14:56. The other seven have two
+successes a minute through each gateway, and nothing else, from 06:01, and no rows before that.
+
+**Right answer.** Call the three banks, and neither gateway. Each of the other 14 connections has 20
+successes and no faults in every ten minutes, which README.md calls enough. If their traffic begins at
+06:00 in place of 06:01, the program does print:
+
+    15:00 WAT: Call 033 (since 14:56, 90.0% failed). Call 044 (since 14:56, 90.0% failed). Call 058 (since 14:56, 90.0% failed).
+
+**What it did.** It blamed both gateways and no bank. Nothing is waiting, so this isn't the first
+review's bug.
+
+    15:00 WAT: Call Alpha (since 14:56, 86.0% failed). Call Beta (since 14:56, 86.0% failed).
+
+With that thin traffic going back before the history, the same rows get different answers by `--last`:
+
+- The default gives the right line, and `--last 49m` the wrong one.
+- With the three banks bad from 14:20, `--last 45m`, `15m` and `5m` add calls to Alpha and Beta, "since
+  14:59", and `3h`, `1h` and `40m` don't. At three successes a minute, `2h` adds them and `3h` doesn't.
+  So case 9 above is right about two a minute only for some values of `--last`.
+- With four banks, Alpha to 058 is bad from 14:30, and Beta to 058 has two successes a minute. The
+  report has `Route: Beta works for 058.` by default, but "Can't tell" and "It could be the bank" with
+  `--last 45m`.
+
+### Bug 3: waiting results can overturn a verdict, which README.md says is proved impossible
+
+**Input.** There are four banks. Through each gateway, 058 has no rows from 14:49 to 14:58, and at 14:59
+has 9 of code 91 and 11 of code 09. In a second run, those 11 have turned out to be code 51.
+
+**Right answer.** The same call both times, by README.md: "A set that's failing or working stays so,
+however its waiting results turn out." The claim behind it leaves out waiting results that turn into
+customer mistakes, so it may be the sentence that's wrong. This review didn't change README.md.
+
+**What it did.** It printed `Call 058 (since 14:59, 45.0% failed).`, and then `All clear.` A recovery can
+be undone too. Alpha to 058 is bad from 14:30, and from 14:55 has 19 successes and one waiting a minute.
+That's "All clear.", but it's "Call Alpha, about 058" once the waiting ones are code 51.
+
+### For the owner to decide
+
+These follow README.md or NOTES.md, but could hurt. Unless it says otherwise, a case has four banks.
+
+16. Beta never carried 058 until it was moved there at 09:55, and 30% have been faults ever since. At
+    14:55 the line is "Call Beta, about 058", and at 15:00 it's "All clear." So on a standby route an
+    outage looks usual after five hours, and not the 16 of README.md's example.
+17. Since 12:00, 90 of the 1,000 attempts a minute to each bank through Alpha have stayed pending. That's
+    63,000 stuck payments, and it's "All clear.", with no warning.
+18. Of ten banks, Alpha to 058 is bad from 14:30. From 14:56 Beta is bad for the other nine, and has no
+    rows for 058. The report says both "Call Beta" and `Route: Beta works for 058.`
+19. Of ten banks, all were bad through Alpha from 09:00 to 09:09. Only four were moved back, at 10:00,
+    and they've worked since. Bank 058 is bad through Beta from 14:20, and through Alpha from 14:30. It
+    calls Alpha "since 09:00" and "Beta, about 058", and never the bank.
+20. Bank 058 is bad through both gateways from 14:26, and Alpha is bad for every bank from 14:30. It
+    calls "Beta, about 058" and Alpha, though the bank failed both ways while Alpha was working.
+21. Alpha is bad for all ten banks from 14:00, but each bank's payments go in one batch every ten
+    minutes, in a minute of its own. The line has ten calls to Alpha, and none about the whole gateway.
+22. Alpha was bad from 09:00 to 09:09, and has had 6% faults since, against a usual 0%. That's too few to
+    begin an incident, but the line is still `Call Alpha (since 09:00, 8.3% failed).`
+23. Alpha's first page has each minute as it first stood, all pending, and the page of revisions can't
+    be read. After `INCOMPLETE`, the line says `Call Alpha (since 12:00, 97.2% stuck).`
+24. Bank 058 is bad through both gateways, but Beta writes its code as 58. It calls both gateways, with
+    no warning that they have no bank code in common.
+25. A bank whose `bank_name` changed at 12:00 is still called by its old name.
+
+### What else was tried, with no bug found
+
+- 800 random outages of a bank, two banks, a gateway or a connection, with noise, thin traffic, hangs
+  and traffic moved partway through, each at three values of `--last`. None crashed. A single outage got
+  the right call, unless its gateway carried only one bank. Of 152 with two banks, 22 got wrong calls,
+  and the 13 of those that were read all looked like bug 1. The calls weren't checked in 33 runs where a
+  bank had only just come back.
+- Pages with gzip, a byte order mark, extra fields, offsets, times with no zone and counts like `95.0`;
+  statuses 204, 206 and 401, and a `Retry-After` of an hour; and errors that echo the token, which was
+  never printed.
+- URLs with a query, a trailing slash or a password; one gateway given twice, with stray spaces or
+  `HTTP://`; another `TZ`; no `--until`; and a period that ends at midnight.
+- 900 banks took 4 seconds of CPU and 635 MB. A gateway's incident that stayed open for 30 days, with one
+  of eleven banks failing throughout, took 3 seconds.
