@@ -784,7 +784,7 @@ test "the short form names a gateway that couldn't be read, before any call" {
   })
 }
 
-test "with nobody to call, the short form names the connections that haven't recovered" {
+test "the short form names the connections that haven't recovered, and that no call covers" {
   with_gateways(() => {
     fine = "=".repeat(16)
     for bank in ["011", "033"] { Peers.draw(bank, "=XX=============", fine) }
@@ -793,23 +793,23 @@ test "with nobody to call, the short form names the connections that haven't rec
       == short_form(1, "Not seen to recover: Alpha to 044, Alpha to Zenith (057).")
 
     Peers.draw("058", "=", "X")
-    expect run_command("--short")
-      == short_form(1, "Call Beta, about GTBank (058) (since 09:59, 95.0% failed).")
+    expect run_command("--short") == short_form(
+      1,
+      "Call Beta, about GTBank (058) (since 09:59, 95.0% failed). Not seen to recover: Alpha to 044, Alpha to Zenith (057).",
+    )
   })
 }
 
-test "with nobody to call, the short form gives the report's warnings" {
+test "the short form gives the report's warnings, with or without a call" {
   with_gateways(() => {
     Peers.draw("033", "=====_____", "==========")
     for minutes_ago in 6..=25 { Peers.add("beta", "011", minutes_ago, `{"09":1}`) }
-    expect run_command("--short") == short_form(
-      0,
-      "Warning: Alpha has reported no attempts after 09:54. Warning: Beta has 20 results stuck pending from 09:35 to 09:54, for 011.",
-    )
+    warnings = "Warning: Alpha has reported no attempts after 09:54. Warning: Beta has 20 results stuck pending from 09:35 to 09:54, for 011."
+    expect run_command("--short") == short_form(0, warnings)
 
     Peers.draw("044", "", "X")
     expect run_command("--short")
-      == short_form(1, "Call Beta, about 044 (since 09:59, 95.0% failed).")
+      == short_form(1, "Call Beta, about 044 (since 09:59, 95.0% failed). {warnings}")
   })
 }
 

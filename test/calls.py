@@ -1,0 +1,65 @@
+#!/usr/bin/env python3
+# Runs the built program, $PROGRAM, on the owner's examples of whom to call among ten or more banks.
+import datetime
+import functools
+import os
+import pathlib
+import sys
+
+sys.dont_write_bytecode = True
+sys.path.insert(0, str(pathlib.Path(__file__).resolve().parent.parent / "demo"))
+import gateways
+
+UNTIL = "2027-01-07T15:00:00+01:00"
+END = gateways.minute_of(UNTIL)
+ALPHA, BETA, BOTH = ["alpha"], ["beta"], ["alpha", "beta"]
+THREE = ["033", "044", "058"]
+SEVEN = ["011", "035", "057", "070", "215", "232", "301"]
+TEN = THREE + SEVEN
+GOOD = {"00": 100}
+BAD = {"91": 90, "00": 10}
+ALWAYS = None
+ALL_GOOD = (BOTH, TEN, ALWAYS, GOOD)
+
+
+def run(changes, *options, settings=()):
+    """A change is some gateways, some banks, a time, and their outcomes from then on, or None for no rows."""
+    traffic = {}
+    for names, banks, time, outcomes in changes:
+        first = gateways.minute_of(f"2027-01-07T{time}:00+01:00") if time else END - 27 * 60
+        traffic.update({(name, bank, minute): outcomes for name in names for bank in banks for minute in range(first, END)})
+
+    served = gateways.Gateways()
+    served.rows = functools.cache(lambda asked, start, end: [
+        {
+            "minute": datetime.datetime.fromtimestamp(minute * 60, datetime.timezone.utc).isoformat(),
+            "bank": bank,
+            "revision": 1,
+            "outcomes": outcomes,
+        }
+        for (name, bank, minute), outcomes in traffic.items()
+        if name == asked and start <= minute < end and outcomes
+    ])
+    command = ["env", *settings, os.environ["PROGRAM"], "--until", UNTIL, *options]
+    return served.run(command, capture_output=True, text=True)
+
+
+def expect(changes, news, *options, exit_code=1, settings=()):
+    result = run(changes, "--short", *options, settings=settings)
+    assert (result.returncode, result.stdout, result.stderr) == (exit_code, f"15:00 WAT: {news}\n", ""), result
+
+
+def calls(whom, since):
+    return " ".join(f"Call {each} (since {since}, 90.0% failed)." for each in whom)
+
+
+def check_bad_news_beside_a_call():
+    failing = [ALL_GOOD, (ALPHA, ["058"], "14:30", BAD)]
+    call = calls(["Alpha, about 058"], "14:30")
+    expect(failing + [(BETA, TEN, "13:00", None)], f"{call} Warning: Beta has reported no attempts after 12:59.")
+
+    half_back = [(BOTH, ["044"], "13:00", BAD), (ALPHA, ["044"], "13:20", None), (BETA, ["044"], "13:20", GOOD)]
+    expect(failing + half_back, f"{call} Not seen to recover: Alpha to 044.")
+
+
+check_bad_news_beside_a_call()
