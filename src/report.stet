@@ -87,6 +87,10 @@ fn Report.bad_news(self) -> List<Text> {
     @feeds.a.problem is none and @feeds.b.problem is none and @is_all_over()
   }
 
+  // Whatever else there is to say, it has each of the report's warnings.
+  claim every warning in @warnings(:a) { result.has(warning) }
+  claim every warning in @warnings(:b) { result.has(warning) }
+
   var sentences = List<Text>()
   if not @feeds.is_complete() {
     sentences.push("INCOMPLETE: couldn't read all of {@unread()}.")

@@ -306,3 +306,25 @@ test "the short form is all clear just when the report has nothing to worry abou
   expect findings.short_line().contains("All clear")
     == not worries.any(worry => text.contains(worry))
 }
+
+test "the short form accounts for each connection that's down, and ends with each warning" (
+  seed: Int,
+) {
+  var rng = random.new(seed)
+  feeds = any_feeds(edit rng)
+  findings = report_from(feeds, rng.below(span.end))
+  line = findings.short_line()
+  warnings = findings.text().lines().filter(each => each.starts_with("Warning"))
+  expect line.ends_with(warnings.join(" ")) and line.count("Warning") == warnings.size
+
+  calls = calls_in(line, " (since ")
+  for bank in findings.state.banks {
+    for gateway in Gateway.all {
+      name = feeds.of(gateway).name
+      is_called =
+        calls.any(whom => whom == name or whom == bank.name or whom == "{name}, about {bank.name}")
+      is_down = bank.through(gateway).is_down(span.end - 1)
+      expect line.contains("{name} to {bank.name}") == (is_down and not is_called)
+    }
+  }
+}
