@@ -2,13 +2,7 @@
 
 ## Open questions
 
-- **Is it right that `--short` isn't always "All clear." when there's nobody to call?** It names a
-  gateway that couldn't be read (rule 7) and a connection that hasn't recovered (rule 2), and it gives
-  the report's warnings, though those leave the exit code at 0.
-- **Should it give those connections and warnings beside its calls too?** It leaves them out to stay
-  short, so a line with a call may not have all of the trouble.
-- **Is "50.0% failed, 20.0% stuck" the wording that you want?** One share, called "failed", would break
-  rule 10, or else hide a hang.
+None.
 
 ## Rules that must always hold
 
@@ -28,6 +22,7 @@
     failing" speak of a bank, a gateway or a connection, and not of any payment.
 11. The short form is exactly one line, whatever names the gateways send.
 12. It makes the same calls as the report, in the same order, and has the same exit code.
+13. It has every warning that the report has.
 
 ## Other rules
 

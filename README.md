@@ -55,12 +55,13 @@ results get their own, since they haven't failed.
     15:00 WAT: Call Alpha, about 058 (since 14:10, 90.0% failed). Call 033 (since 14:40, 50.0% failed).
     15:00 WAT: Call Beta (since 14:20, 10.0% failed, 39.4% stuck).
 
-It always says if a gateway couldn't be read in full. With nobody to call, it gives any connections
-that haven't recovered, and any warnings, in place of "All clear."
+It always says if a gateway couldn't be read in full. After any calls, it gives the connections that
+haven't recovered and that no call covers, and then the report's warnings. A call covers the
+connections of the gateway, bank or connection that it blames. It's only "All clear." with none of these.
 
     15:00 WAT: INCOMPLETE: couldn't read all of Beta's counts.
     15:00 WAT: Not seen to recover: Alpha to 058.
-    15:00 WAT: Warning: Beta has reported no attempts after 14:20.
+    15:00 WAT: Call 058 (since 14:10, 90.0% failed). Warning: Beta has reported no attempts after 14:20.
 
 ## Waiting and stuck
 

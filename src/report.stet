@@ -6,7 +6,7 @@ import ./blind_spot
 import ./board { Board, Connection }
 import ./feed { Feeds, Gateway }
 import ./period { Period }
-import ./timeline { Incident }
+import ./timeline { Cause, Incident }
 
 // `span` is the period that was asked for, and `watched` is that together with its history.
 pub type Report {
@@ -96,10 +96,9 @@ fn Report.bad_news(self) -> List<Text> {
     sentences.push("INCOMPLETE: couldn't read all of {@unread()}.")
   }
 
-  calls = @short_calls()
-  if not calls.is_empty() { return sentences + calls }
-
-  if @has_open_trouble() { sentences.push("Not seen to recover: {@still_down()}.") }
+  sentences += @short_calls()
+  routes = @down_without_a_call()
+  if not routes.is_empty() { sentences.push("Not seen to recover: {routes.join(", ")}.") }
   sentences + @warnings(:a) + @warnings(:b)
 }
 
@@ -116,17 +115,25 @@ fn Report.unread(self) -> Text {
     .join(" or ")
 }
 
-fn Report.still_down(self) -> Text {
+// Names the connections that haven't recovered, unless an open incident's cause covers them.
+fn Report.down_without_a_call(self) -> List<Text> {
+  claim if result.is_empty() and not @is_calling(_ => true) { @is_all_over() }
+
   var routes = List<Text>()
-  for bank in @state.banks {
+  for position, bank in @state.banks {
     for gateway in Gateway.all {
-      if bank.through(gateway).is_down(@state.size - 1) {
+      is_called = @is_calling(cause => cause.covers(gateway, position))
+      if bank.through(gateway).is_down(@state.size - 1) and not is_called {
         routes.push("{@feeds.of(gateway).name} to {bank.name}")
       }
     }
   }
 
-  routes.join(", ")
+  routes
+}
+
+fn Report.is_calling(self, matches: fn(Cause) -> Bool) -> Bool {
+  @incidents.any(incident => incident.spell.recovered is none and matches(incident.cause))
 }
 
 fn Report.heading(self) -> List<Text> {
