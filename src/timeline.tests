@@ -120,6 +120,13 @@ test "a bank's outage is one incident, however its traffic is moved about" (seed
   expect incidents_in(["{idle}_____ {carrying}====="]) == "bank 0 {start}..{carrying.size}"
 }
 
+test "two banks that are moved to an idle gateway are still the cause" {
+  fine = "============ ____________"
+  (beta, end) = each(("____XXXXXXXX", ""), ("____XXX=====", "7"))
+  moved = "==XX________ {beta}"
+  expect incidents_in([moved, moved, fine, fine]) == "bank 0 2..{end}, bank 1 2..{end}"
+}
+
 // Runs of busy minutes that work, fail, are stuck or are waiting, and longer ones of silence.
 fn busy_traffic(edit rng: random.Rng) -> Text {
   var traffic = ""

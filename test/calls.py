@@ -62,4 +62,28 @@ def check_bad_news_beside_a_call():
     expect(failing + half_back, f"{call} Not seen to recover: Alpha to 044.")
 
 
+def moved(banks, start, time):
+    return [(ALPHA, banks, start, BAD), (ALPHA, banks, time, None), (BETA, banks, time, BAD)]
+
+
+def check_moving_banks_to_a_standby():
+    idle_beta, two = [(ALPHA, TEN, ALWAYS, GOOD)], ["033", "058"]
+    expect(idle_beta + moved(two, "14:20", "14:30"), calls(two, "14:20"))
+    expect(idle_beta + moved(two, "12:20", "12:30"), calls(two, "12:20"))
+    expect(
+        idle_beta + moved(two, "14:20", "14:30") + [(BETA, two, "14:40", GOOD)],
+        "Not seen to recover: Alpha to 033, Alpha to 058.",
+    )
+    expect(
+        idle_beta + moved(["033"], "13:00", "13:10") + moved(["058"], "14:20", "14:30"),
+        calls(["033"], "13:00") + " " + calls(["058"], "14:20"),
+    )
+    expect(idle_beta + [(BETA, ["011"], ALWAYS, GOOD)] + moved(THREE, "14:20", "14:30"), calls(THREE, "14:20"))
+    expect(
+        idle_beta + moved(TEN, "14:20", "14:30"),
+        f"{calls(['Alpha'], '14:20')} {calls(['Beta'], '14:30')} Warning: Alpha has reported no attempts after 14:29.",
+    )
+
+
 check_bad_news_beside_a_call()
+check_moving_banks_to_a_standby()
