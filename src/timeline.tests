@@ -127,6 +127,50 @@ test "two banks that are moved to an idle gateway are still the cause" {
   expect incidents_in([moved, moved, fine, fine]) == "bank 0 2..{end}, bank 1 2..{end}"
 }
 
+// Returns 100 minutes of a bank's traffic through its main gateway and through a standby. It fails,
+// busy or thin, and is moved to and fro. Once it has failed both ways it may work for a minute, or
+// for good.
+fn moved_outage(edit rng: random.Rng) -> (Text, Text) {
+  var main = "=".repeat(rng.below(30))
+  var standby = "_".repeat(main.size)
+  for leg in 0..2 + rng.below(3) {
+    faults = if rng.chance(0.7) { "X".repeat(1 + rng.below(20)) } else { "x".repeat(10) }
+    ending = if leg == 0 { "" } else { rng.choice(["", "", "=X"]) else panic("there are endings") }
+    traffic = "_".repeat(rng.below(3)) + faults + ending
+    silence = "_".repeat(traffic.size)
+    main += if leg % 2 == 0 { traffic } else { silence }
+    standby += if leg % 2 == 0 { silence } else { traffic }
+  }
+
+  rest = (rng.choice(["X", "=", "_"]) else panic("there are kinds")).repeat(100)
+  is_on_main = not main.ends_with("_")
+  main += if is_on_main { rest } else { "_".repeat(100) }
+  standby += if is_on_main { "_".repeat(100) } else { rest }
+  (main[..100], standby[..100])
+}
+
+// The main gateway is seen to work throughout, and the standby has little or no other traffic.
+test "banks that are down together each get the incidents that they'd get alone" (seed: Int) {
+  var rng = random.new(seed)
+  fine = "=".repeat(100)
+  idle = "_".repeat(100)
+  var routes = List.filled_by(2 + rng.below(4), _ => moved_outage(edit rng))
+  for _ in 0..routes.size { routes.push((fine, idle)) }
+  if rng.chance(0.3) { routes.push((fine, fine)) }
+
+  main_is_a = rng.chance(0.5)
+  rows =
+    routes.map(((main, standby)) => if main_is_a { "{main} {standby}" } else { "{standby} {main}" })
+  var alone = List<Text>()
+  for bank, row in rows {
+    found = incidents_in([row]).replace(" 0 ", " {bank} ")
+    if not found.is_empty() { alone += found.split_text(", ").map(each => Text(each)) }
+  }
+
+  together = incidents_in(rows.map(row => row[..])).split_text(", ").map(each => Text(each))
+  expect together.sorted() == alone.sorted()
+}
+
 // Runs of busy minutes that work, fail, are stuck or are waiting, and longer ones of silence.
 fn busy_traffic(edit rng: random.Rng) -> Text {
   var traffic = ""
