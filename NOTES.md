@@ -2,7 +2,9 @@
 
 ## Open questions
 
-None.
+- **Should a gateway be cleared if the banks that you move off it fail elsewhere too?** Say that Beta
+  carries only 033 and 058, both fail, and they then fail through an Alpha that otherwise works. Beta
+  stays blamed, and Alpha is called about each bank. The ticket only covers moving them to a standby.
 
 ## Rules that must always hold
 
@@ -52,6 +54,8 @@ None.
   in pools. A thin connection's last few faults aren't failing minutes unless they fill a pool. A
   single working minute breaks the link, though it's no recovery.
 - A thin minute starts no incident if its pool only shows trouble because of another one's faults.
+- A moved bank stops counting against its new gateway from its first failure there until either route
+  recovers. That takes the same 30-minute link as blaming it, from a gateway that didn't look down.
 - Both gateways can be blamed at once. Trouble in a switch that they share would look like that.
 - A bank has recovered when either route works. A gateway has when at least as many of its
   connections work as are still down. Connections that lag behind are listed under the incident.

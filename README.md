@@ -98,7 +98,9 @@ A page can have up to 16 MiB, and a row up to 4,294,967,295 attempts.
 - **Failing** is 10 points or more above usual, and far beyond chance, even if all waiting succeed.
 - **Working** is at most 5 points above usual, even if all waiting fail. Anything else is unclear.
 - **Recovered** is five working minutes within ten, with no failing one among them.
-- **A gateway** is blamed when that takes fewer assumptions than blaming its banks one by one.
+- **A gateway** is blamed when that takes fewer assumptions than blaming its banks one by one. Banks
+  that were already failing through the other gateway, and would be blamed anyway, don't count against
+  it. So a standby isn't blamed for the failing banks that you move to it.
 - **A bank** is blamed for other failures, when one of its connections is failing, the other was
   failing in that minute or at most 30 minutes before, and neither had a working minute in between.
   So it's still found after you move its traffic. Its incident begins with the earliest such failure

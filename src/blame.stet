@@ -1,18 +1,24 @@
 // Decides whether one minute's failures are most simply explained by a gateway being down.
 import ./board { Board }
 import ./feed { Gateway }
+import ./spell { Spell }
 
 // How many connections are failing and working through each gateway, and how many banks are failing
-// through either.
+// through either. `moved_a` counts the banks that are failing through A alone, but are down anyway.
 pub data Census {
   failing_a: Size,
   failing_b: Size,
   failing_banks: Size,
   working_a: Size,
   working_b: Size,
+  moved_a: Size,
+  moved_b: Size,
 } where failing_banks <= failing_a + failing_b
 
-pub fn Census.of(state: Board, at: Size) -> Census {
+// For each bank, the spells in which it's down whatever the gateways are doing.
+pub type Outages = List<List<Spell>>
+
+pub fn Census.of(state: Board, outages: Outages, at: Size) -> Census {
   Census {
     failing_a: state.banks.count(bank => bank.a.is_failing(at)),
     failing_b: state.banks.count(bank => bank.b.is_failing(at)),
@@ -22,7 +28,21 @@ pub fn Census.of(state: Board, at: Size) -> Census {
     // would speak for the gateway then, and two bad connections would be enough to blame it.
     working_a: state.banks.count(bank => bank.a.last_worked(at) is not none),
     working_b: state.banks.count(bank => bank.b.last_worked(at) is not none),
+    moved_a: count_moved(state, outages, :a, at),
+    moved_b: count_moved(state, outages, :b, at),
   }
+}
+
+fn count_moved(state: Board, outages: Outages, gateway: Gateway, at: Size) -> Size {
+  var moved: Size = 0
+  for position, spells in outages {
+    bank = state.banks[position]
+    fails_alone =
+      bank.through(gateway).is_failing(at) and not bank.through(feed.other(gateway)).is_failing(at)
+    if fails_alone and spells.any(down => down.has(at)) { moved += 1 }
+  }
+
+  moved
 }
 
 // Which gateways are down.
@@ -36,13 +56,13 @@ pub table blames(explanation: Explanation, gateway: Gateway) -> Bool {
 }
 
 // Counts what has to be assumed: each gateway that's down, each connection that works in spite of
-// that, and a fault for each bank whose failures are left over.
+// that, and a fault for each bank whose failures are left over, now or from before it was moved.
 fn Census.assumptions(self, explanation: Explanation) -> Int {
   match explanation {
     :neither => @failing_banks
-    :only_a => 1 + @working_a + @failing_b
-    :only_b => 1 + @working_b + @failing_a
-    :both => 2 + @working_a + @working_b
+    :only_a => 1 + @working_a + @moved_a + @failing_b
+    :only_b => 1 + @working_b + @moved_b + @failing_a
+    :both => 2 + @working_a + @working_b + @moved_a + @moved_b
   }
 }
 
@@ -50,9 +70,10 @@ fn Census.assumptions(self, explanation: Explanation) -> Int {
 pub fn Census.simplest(self) -> Explanation {
   claim every other: Explanation { @assumptions(result) <= @assumptions(other) }
 
-  // One bank's trouble is never put down to a gateway, and nor is trouble that spares most banks.
-  claim if blames(result, :a) { @failing_a >= @working_a + 2 }
-  claim if blames(result, :b) { @failing_b >= @working_b + 2 }
+  // One bank's trouble is never put down to a gateway, and nor is trouble that spares most banks,
+  // or that came to it with their traffic.
+  claim if blames(result, :a) { @failing_a - @moved_a >= @working_a + 2 }
+  claim if blames(result, :b) { @failing_b - @moved_b >= @working_b + 2 }
 
   var best = Explanation.neither
   if @assumptions(:only_a) < @assumptions(best) { best = :only_a }

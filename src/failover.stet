@@ -9,15 +9,14 @@ pub data Sign { fails_a: Bool, fails_b: Bool, works: Bool }
 
 pub fn Sign.has_failure(self) -> Bool { @fails_a or @fails_b }
 
-// One route fails in this minute, the other did lately, and nothing has worked since.
-pub fn blames_bank(signs: [Sign], at: Size) -> Bool {
+// One route fails `now`, in the minute `at`, the other did lately, and nothing has worked since.
+pub fn blames_bank(signs: [Sign], now: Sign, at: Size) -> Bool {
   require at < signs.size
   claim result == any then in max(at - 30, 0)..at + 1 {
-    ((signs[at].fails_a and signs[then].fails_b) or (signs[at].fails_b and signs[then].fails_a))
+    ((now.fails_a and signs[then].fails_b) or (now.fails_b and signs[then].fails_a))
       and nothing_works(signs, then, at)
   }
 
-  now = signs[at]
   if not now.has_failure() { return false }
   for then in reverse max(at - max_gap, 0)..at + 1 {
     if signs[then].works { return false }

@@ -1,6 +1,6 @@
 // Turns the board into incidents. Gateways are judged first, then banks on the failures that no
 // gateway explains, and then single connections on what's left.
-import ./blame { Census }
+import ./blame { Census, Outages }
 import ./board { Bank, Board, Connection }
 import ./failover { Sign }
 import ./feed { Gateway }
@@ -121,7 +121,7 @@ fn find_incidents(state: Board) -> List<Incident> {
     is_on_timeline(result, state, :a, bank) and is_on_timeline(result, state, :b, bank)
   }
 
-  gateways = gateway_incidents(state, :a) + gateway_incidents(state, :b)
+  gateways = both_gateways_incidents(state)
 
   var wide = copy gateways
   for bank in 0..state.banks.size { wide += bank_incidents(state, bank, gateways) }
@@ -141,10 +141,36 @@ fn find_incidents(state: Board) -> List<Incident> {
   incidents
 }
 
-fn gateway_incidents(state: Board, gateway: Gateway) -> List<Incident> {
+// A standby gateway looks down if it's only sent the banks that were failing already. So a first
+// look finds the gateways that might be down, and a second allows for those banks.
+fn both_gateways_incidents(state: Board) -> List<Incident> {
   claim every incident in result { is_justified(incident, state) }
 
-  verdicts = List.filled_by(state.size, at => gateway_verdict(state, gateway, at))
+  suspected = gateway_incidents(state, [], :a) + gateway_incidents(state, [], :b)
+  if suspected.is_empty() { return [] }
+
+  outages = List.filled_by(state.banks.size, bank => outages_of(state, bank, suspected))
+  gateway_incidents(state, outages, :a) + gateway_incidents(state, outages, :b)
+}
+
+// These begin when a bank fails through its second route, whether or not that gateway is suspected,
+// so long as no suspected gateway explains its failure through the first.
+fn outages_of(state: Board, bank: Size, suspected: [Incident]) -> List<Spell> {
+  require bank < state.banks.size
+
+  signs = List.filled_by(state.size, at => sign_of(state, bank, suspected, at))
+  spell.find_all(
+    List.filled_by(
+      state.size,
+      at => bank_verdict(state, bank, signs, sign_of(state, bank, [], at), at),
+    )
+  )
+}
+
+fn gateway_incidents(state: Board, outages: Outages, gateway: Gateway) -> List<Incident> {
+  claim every incident in result { is_justified(incident, state) }
+
+  verdicts = List.filled_by(state.size, at => gateway_verdict(state, outages, gateway, at))
   proof recoveries_are_seen(:gateway(gateway), state, verdicts)
   routes = state.banks.flat_map(bank => bank.through(gateway).spells)
   spell.find_all(verdicts).map(found => Incident {
@@ -157,11 +183,11 @@ fn gateway_incidents(state: Board, gateway: Gateway) -> List<Incident> {
 
 // Connections that went silent while they were down still count against the gateway, so moving
 // traffic away from it doesn't clear it.
-fn gateway_verdict(state: Board, gateway: Gateway, at: Size) -> Verdict {
+fn gateway_verdict(state: Board, outages: Outages, gateway: Gateway, at: Size) -> Verdict {
   claim if result == :failing { is_seen_failing(:gateway(gateway), state, at) }
   claim if result == :working { is_seen_working(:gateway(gateway), state, at) }
 
-  if blame.blames(Census.of(state, at).simplest(), gateway) { return :failing }
+  if blame.blames(Census.of(state, outages, at).simplest(), gateway) { return :failing }
 
   working = state.banks.count(bank => bank.through(gateway).is_working(at))
   down = state.banks.count(bank => bank.through(gateway).is_down(at))
@@ -173,7 +199,7 @@ fn bank_incidents(state: Board, bank: Size, gateways: [Incident]) -> List<Incide
   claim every incident in result { is_justified(incident, state) }
 
   signs = List.filled_by(state.size, at => sign_of(state, bank, gateways, at))
-  verdicts = List.filled_by(state.size, at => bank_verdict(state, bank, signs, at))
+  verdicts = List.filled_by(state.size, at => bank_verdict(state, bank, signs, signs[at], at))
   proof recoveries_are_seen(:bank(bank), state, verdicts)
   spell.find_all(verdicts).map(found => bank_incident(state, bank, signs, found))
 }
@@ -216,13 +242,13 @@ fn bank_reach(routes: Bank, dated: Spell, blamed: Size) -> Spell {
 }
 
 // One working route clears the bank.
-fn bank_verdict(state: Board, bank: Size, signs: [Sign], at: Size) -> Verdict {
-  proved require are_signs_of(signs, state, bank)
-  claim if result == :failing { signs[at].has_failure() and not signs[at].works }
+fn bank_verdict(state: Board, bank: Size, signs: [Sign], now: Sign, at: Size) -> Verdict {
+  proved require are_signs_of(signs, state, bank) and is_sign_of(now, state.banks[bank], at)
+  claim if result == :failing { now.has_failure() and not now.works }
   claim if result == :failing { is_seen_failing(:bank(bank), state, at) }
   claim if result == :working { is_seen_working(:bank(bank), state, at) }
 
-  if failover.blames_bank(signs, at) { return :failing }
+  if failover.blames_bank(signs, now, at) { return :failing }
 
   routes = state.banks[bank]
   if routes.a.is_working(at) or routes.b.is_working(at) { :working } else { :unclear }

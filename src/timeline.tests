@@ -127,6 +127,27 @@ test "two banks that are moved to an idle gateway are still the cause" {
   expect incidents_in([moved, moved, fine, fine]) == "bank 0 2..{end}, bank 1 2..{end}"
 }
 
+test "a standby gateway is still blamed for failures that the moved banks don't explain" {
+  fine = "======== ________"
+  moved = "XX______ __XXXXXX"
+  other = "======== __XXXXXX"
+  expect incidents_in([moved, moved, other, other]) == "a to 0 0.., a to 1 0.., gateway b 2.."
+  expect incidents_in([moved, moved, other, fine]) == "bank 0 0.., bank 1 0.., b to 2 2.."
+
+  // These worked after the move.
+  later = "XX______ __=XXXXX"
+  expect incidents_in([later, later, fine, fine]) == "a to 0 0.., a to 1 0.., gateway b 3.."
+
+  // These were moved from a gateway that was down.
+  expect incidents_in([moved, moved, "XX______ ________"]) == "gateway a 0.., gateway b 2.."
+}
+
+test "swapping all the traffic over, after moving two failing banks, blames neither gateway" {
+  moved = "XX____XXXXXXXX __XXXX________"
+  fine = "======________ ______========"
+  expect incidents_in([moved, moved, fine, fine]) == "bank 0 0.., bank 1 0.."
+}
+
 // Returns 100 minutes of a bank's traffic through its main gateway and through a standby. It fails,
 // busy or thin, and is moved to and fro. Once it has failed both ways it may work for a minute, or
 // for good.
