@@ -929,6 +929,18 @@ test "the warning about stuck results uses the gateway's limit, and the one abou
   })
 }
 
+test "a gateway that fails every payment is pointed out, though no connection can be judged" {
+  last = each("3h", "1m")
+  warning =
+    "Warning: Alpha has 30 faults in 30 attempts in the last 15 minutes, outside any incident."
+  with_gateways(() => {
+    for bank in ["011", "033"] { Peers.draw(bank, ",".repeat(20), ".".repeat(20)) }
+    expect run_command("--last {last} --short") == short_form(0, warning)
+    run = run_command("--last {last}")
+    expect run.exit_code == 0 and run.stdout.contains("WAT\n{warning}\n")
+  })
+}
+
 // ## Options and settings
 
 test "each gateway has its own limit, and --stuck-after overrides both" {

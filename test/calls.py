@@ -85,5 +85,18 @@ def check_moving_banks_to_a_standby():
     )
 
 
+def check_a_gateway_whose_connections_are_all_thin():
+    banks = [f"{code:03}" for code in range(1, 31)]
+    warning = "Warning: Alpha has {} faults in 450 attempts in the last 15 minutes, outside any incident."
+    for time, options, news in [
+        ("12:00", [], warning.format(450)),
+        ("12:00", ["--last", "5m"], warning.format(450)),
+        ("14:52", [], warning.format(240)),
+        ("14:53", [], "All clear."),
+    ]:
+        expect([(BOTH, banks, ALWAYS, {"00": 1}), (ALPHA, banks, time, {"91": 1})], news, *options, exit_code=0)
+
+
 check_bad_news_beside_a_call()
 check_moving_banks_to_a_standby()
+check_a_gateway_whose_connections_are_all_thin()
