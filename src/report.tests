@@ -328,3 +328,65 @@ test "the short form accounts for each connection that's down, and ends with eac
     }
   }
 }
+
+// Most connections are too thin to judge, and some are busy. Any share of the attempts goes wrong.
+fn thin_feed(name: Str, edit rng: random.Rng) -> Feed {
+  var source = Feed { name, stuck_after: random_limit(edit rng) }
+  bad_share = rng.float().sqrt()
+  for bank in codes {
+    busy_from = if rng.chance(0.3) { 25 + rng.below(20) } else { span.end }
+    for minute in 0..span.end {
+      attempts = if minute >= busy_from { 30 } else { 1 }
+      counted = if not rng.chance(bad_share) {
+        Tally { succeeded: attempts, mistakes: rng.below(9) }
+      } else if rng.chance(0.7) {
+        Tally { faults: attempts }
+      } else {
+        Tally { pending: attempts }
+      }
+
+      source.ledger.record(Slot { bank, minute }, Entry { revision: 1, tally: counted })
+    }
+  }
+
+  source
+}
+
+// Adds up a gateway's own rows for the last 15 minutes, apart from those of a connection that's
+// down.
+fn lately(findings: Report, gateway: Gateway, field: fn(Tally) -> Int) -> Int {
+  var sum = 0
+  for bank in 0..codes.size {
+    for at in span.end - 15..span.end {
+      if not findings.state.banks[bank].through(gateway).is_down(at) {
+        sum += raw(findings.feeds.of(gateway), bank, at, at + 1, field)
+      }
+    }
+  }
+
+  sum
+}
+
+test "a gateway that mostly fails outside its incidents is either called or warned of" (seed: Int) {
+  var rng = random.new(seed)
+  feeds = Feeds { a: thin_feed("Alpha", edit rng), b: thin_feed("Beta", edit rng) }
+  findings = report_from(feeds, rng.below(span.end))
+  line = findings.short_line()
+  var warned = 0
+  for gateway in Gateway.all {
+    name = feeds.of(gateway).name
+    faults = lately(findings, gateway, row => row.faults)
+    stuck = lately(findings, gateway, row => row.stuck)
+    attempts = lately(findings, gateway, row => row.succeeded + row.faults + row.pending)
+    if faults + stuck < 20 or 2 * (faults + stuck) <= attempts or line.contains("Call {name} (") {
+      continue
+    }
+
+    strikes = if stuck == 0 { "{faults} faults" } else { "{faults} faults and {stuck} stuck" }
+    warning = "Warning: {name} has {strikes} in {attempts} attempts in the last 15 minutes, outside any incident."
+    expect line.contains(warning) and findings.text().contains(warning)
+    warned += 1
+  }
+
+  expect line.count("outside any incident") == warned
+}
