@@ -73,6 +73,8 @@
 - There's one if a connection has 20 or more stuck results in minutes that are mostly stuck, and in
   which it wasn't down. That looks at the period, or at the gateway's limit and ten minutes more if
   that's longer. Warnings don't change the exit code.
+- The warning about a gateway's last 15 minutes counts waiting results among its attempts, so a thin
+  hang gets none if the gateway's limit is over seven minutes. It follows that gateway's other warnings.
 - The short form's shares are of all the attempts in the incident's figures, so they count what's
   waiting, and leave out customer mistakes. Faults and stuck results each get a share, if there are any.
 - An incident that was failing in the first minute of the history is "since 12:00 or earlier".

@@ -117,6 +117,11 @@ A page can have up to 16 MiB, and a row up to 4,294,967,295 attempts.
 - **The thresholds are fixed,** and haven't been tried on real traffic. A connection with under two
   attempts a minute is never judged, and a gateway that loses only a quarter of its payments is
   sometimes shown as several connections.
+- **A gateway with only thin connections gets a warning, and no call.** That takes 20 or more faults and
+  stuck results in the last 15 minutes, whatever `--last` is, and they have to be over half of its
+  attempts. Customer mistakes are left out, and so are the minutes in which a connection was down. So
+  a gateway with one attempt a minute in all, or that loses only half, can still be "All clear." There's
+  no such warning while the whole gateway is being called, and it leaves the exit code alone.
 - **"Enough" is a fixed count,** so that a small trial of traffic can show that a route is back. 20
   successes in ten minutes can end an outage, however busy the connection usually is.
 - **Nothing is saved between runs.** An outage that went silent before the history, which begins 27

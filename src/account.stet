@@ -202,9 +202,8 @@ fn names(banks: [read Bank]) -> Text { banks.map(bank => bank.name).join(", ") }
 // An incident has a failing minute, so it has attempts to divide by.
 fn figures_text(counted: Tally) -> Text {
   share = percent(counted.strikes(), counted.evidence())
-  stuck = if counted.stuck > 0 { " and {counted.stuck.with_commas()} stuck" } else { "" }
   waiting = if counted.waiting() > 0 { ", {counted.waiting().with_commas()} waiting" } else { "" }
-  "{counted.faults.with_commas()} faults{stuck} in {counted.evidence().with_commas()} attempts ({share}){waiting}"
+  "{counted.strikes_text()} ({share}){waiting}"
 }
 
 // A stuck payment may still go through, so it has a share of its own and isn't called failed.

@@ -1,20 +1,26 @@
-// Warns of what can hide an outage from the timeline. Silence blames nobody, and nor do stuck
-// results that are too thin to judge, but they aren't good news either.
+// Warns of what can hide an outage from the timeline. Silence blames nobody, and nor do faults or
+// stuck results that are too thin to judge, but they aren't good news either.
 import ./board { Board }
 import ./feed { Feed, Gateway }
 import ./period { Minute, Period }
 import ./reading
+import ./tally { Tally }
 import ./verdict
 
 // It's normal for a gateway to have no rows for this long.
 const grace_minutes = 5
 
+// How far back a gateway's thin connections are added up.
+const recent_minutes = 15
+
+// `is_called` says whether the whole gateway is being called.
 pub fn warnings(
   state: Board,
   gateway: Gateway,
   source: Feed,
   watched: Period,
   span: Period,
+  is_called: Bool,
 ) -> List<Text> {
   var lines = List<Text>()
   if source.problem is none and silence(state, gateway, watched) is some(words) {
@@ -22,6 +28,10 @@ pub fn warnings(
   }
 
   if backlog(state, gateway, source.stuck_after, watched, span) is some(words) {
+    lines.push("{source.name} {words}")
+  }
+
+  if not is_called and thin_failures(state, gateway) is some(words) {
     lines.push("{source.name} {words}")
   }
 
@@ -64,4 +74,23 @@ fn backlog(state: Board, gateway: Gateway, limit: Size, watched: Period, span: P
   first = span.label(try stuck_minutes.min())
   last = span.label(try stuck_minutes.max())
   "has {total.with_commas()} results stuck pending from {first} to {last}, for {names.join(", ")}."
+}
+
+// A gateway can fail every payment with no connection busy enough to judge. The minutes in which
+// one was down are left out, since an incident tells of those.
+fn thin_failures(state: Board, gateway: Gateway) -> Text? {
+  var minutes = List<Tally>()
+  for bank in state.banks {
+    route = bank.through(gateway)
+    for at in max(state.size - recent_minutes, 0)..state.size {
+      if not route.is_down(at) { minutes.push(route.minutes[at]) }
+    }
+  }
+
+  recent = tally.total(minutes)
+  if recent.strikes() < verdict.min_attempts or recent.strikes() * 2 <= recent.evidence() {
+    return none
+  }
+
+  "has {recent.strikes_text()} in the last {recent_minutes} minutes, outside any incident."
 }

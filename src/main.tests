@@ -941,6 +941,24 @@ test "a gateway that fails every payment is pointed out, though no connection ca
   })
 }
 
+test "that warning takes 20 faults and stuck results, and over half of the attempts" {
+  (faults, succeeded, is_warned) = each((9, 0, false), (10, 19, true), (10, 20, false))
+  with_gateways(() => {
+    Peers.draw("011", ",".repeat(faults), ".")
+    Peers.draw("033", "," + "_".repeat(15), ".")
+    for minutes_ago in 6..=15 { Peers.add("alpha", "044", minutes_ago, `{"09":1,"51":9}`) }
+    Peers.add("alpha", "057", 1, "\{\"00\":{succeeded}\}")
+    expect run_command("--short") == short_form(
+      0,
+      if is_warned {
+        "Warning: Alpha has 10 faults and 10 stuck in 39 attempts in the last 15 minutes, outside any incident."
+      } else {
+        "All clear."
+      },
+    )
+  })
+}
+
 // ## Options and settings
 
 test "each gateway has its own limit, and --stuck-after overrides both" {

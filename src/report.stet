@@ -153,7 +153,8 @@ fn Report.heading(self) -> List<Text> {
 }
 
 fn Report.warnings(self, gateway: Gateway) -> List<Text> {
-  blind_spot.warnings(@state, gateway, @feeds.of(gateway), @watched, @span)
+  is_called = @is_calling(cause => cause == :gateway(gateway))
+  blind_spot.warnings(@state, gateway, @feeds.of(gateway), @watched, @span, is_called)
     .map(warning => "Warning: {warning}")
 }
 
