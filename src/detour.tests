@@ -46,3 +46,9 @@ test "a past incident needs a route that held up" {
   expect during_closed("===___====") == :unknown
   expect during_closed("===X======") == :troubled
 }
+
+test "two successes a minute are a route, whenever they began" {
+  minutes = List.filled(each(10..20), Tally { succeeded: 2 })
+  incident = Spell { start: 2, last_failing: 2, recovered: none }
+  expect judge(Connection(minutes, sketch.two_percent), incident) == :works(minutes.size - 1)
+}

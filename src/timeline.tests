@@ -387,3 +387,13 @@ test "a gateway still explains a connection that hasn't worked since it was last
     each(("_________XXX", ""), ("=======XXXXX", ""), ("========XXXX", ", a to 0 8.."))
   expect incidents_in(["{traffic} {fine}", moved, moved, moved]) == "gateway a 0..{own}"
 }
+
+test "one success a minute speaks for a gateway, until it turns into a fault" {
+  down = "======XXXX"
+  quiet = ".........."
+  expect incidents_in(["{down} {down}", "{down} {down}", "{down} {down}", "{quiet} {quiet}"])
+    == "bank 0 6.., bank 1 6.., bank 2 6.."
+
+  fine = "=========="
+  expect incidents_in(["{down} {fine}", "{down} {fine}", "......,,,, {quiet}"]) == "gateway a 6.."
+}

@@ -97,6 +97,23 @@ def check_a_gateway_whose_connections_are_all_thin():
         expect([(BOTH, banks, ALWAYS, {"00": 1}), (ALPHA, banks, time, {"91": 1})], news, *options, exit_code=0)
 
 
+def check_quiet_healthy_banks():
+    failing, banks = [ALL_GOOD, (BOTH, THREE, "14:56", BAD)], calls(THREE, "14:56")
+    expect(failing + [(BOTH, SEVEN, ALWAYS, None), (BOTH, SEVEN, "06:01", {"00": 2})], banks)
+    expect(failing + [(BOTH, SEVEN, ALWAYS, {"00": 2})], banks, "--last", "49m")
+    expect(failing + [(BOTH, SEVEN, ALWAYS, {"00": 1})], banks)
+
+    expect(
+        [ALL_GOOD, (BOTH, SEVEN, ALWAYS, {"00": 1}), (ALPHA, SEVEN, "14:56", {"91": 1}), (ALPHA, THREE, "14:56", BAD)],
+        "Call Alpha (since 14:56, 90.2% failed).",
+    )
+
+    for options in ([], ["--last", "45m"]):
+        result = run([ALL_GOOD, (ALPHA, ["058"], "14:30", BAD), (BETA, ["058"], ALWAYS, {"00": 2})], *options)
+        assert result.returncode == 1 and "   Route: Beta works for 058.\n" in result.stdout, result
+
+
 check_bad_news_beside_a_call()
 check_moving_banks_to_a_standby()
 check_a_gateway_whose_connections_are_all_thin()
+check_quiet_healthy_banks()
