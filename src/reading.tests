@@ -1,3 +1,4 @@
+import random
 import ./sketch { Traffic }
 
 table letter(reading: Reading) -> Str {
@@ -74,4 +75,18 @@ test "no stretch of successes spans a failing minute" (traffic: List<Traffic>) {
     :working(stretch) = reading else continue
     expect not readings[stretch.from..stretch.to].any(other => other is :failing(_))
   }
+}
+
+// --last moves the start of the history. A pool has up to ten minutes, so the first nine may
+// differ.
+test "a healthy connection is read the same, wherever its history begins" (seed: Int) {
+  var rng = random.new(seed)
+  most = 1 + rng.below(25)
+  minutes = List.filled_by(60, _ => Tally {
+    succeeded: rng.below(most + 1),
+    faults: if rng.chance(0.1) { 1 } else { 0 },
+  })
+
+  start = rng.below(20)
+  expect letters_of(minutes[start..])[9..] == letters_of(minutes)[start + 9..]
 }

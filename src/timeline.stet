@@ -398,7 +398,8 @@ spec fn is_near(reach: Spell, spell: Spell) -> Bool {
 
 spec fn is_seen_failing(cause: Cause, state: Board, at: Int) -> Bool {
   match cause {
-    :gateway(gateway) => state.banks.count(bank => is_failing(bank.through(gateway), at)) >= 2
+    :gateway(gateway) => state.banks.count(bank => is_failing(bank.through(gateway), at))
+      >= 2 + state.banks.count(bank => is_untroubled(bank.through(gateway), at))
     :bank(bank) => bank < state.banks.size
       and any then in at - 30..at + 1 { fails_both_ways(state.banks[bank], then, at) }
     :connection(gateway, bank) =>
@@ -464,6 +465,16 @@ spec fn is_seen_working(cause: Cause, state: Board, at: Int) -> Bool {
 
 spec fn is_failing(route: Connection, at: Int) -> Bool {
   route.readings.get(at) is some(:failing(_))
+}
+
+// It isn't down, and its last five minutes have a success, and no fault or stuck result.
+spec fn is_untroubled(route: Connection, at: Int) -> Bool {
+  if not (0 <= at < route.minutes.size) { return false }
+
+  recent = route.minutes[max(at - 4, 0)..at + 1]
+  not is_down(route, at)
+    and recent.sum(minute => minute.succeeded) > 0
+    and recent.sum(minute => minute.faults) + recent.sum(minute => minute.stuck) == 0
 }
 
 // It's failing, and at least nine of the strikes that show it came while `other` wasn't working.
