@@ -1,5 +1,6 @@
 // Reads one connection minute by minute. A busy minute is judged by itself, and a thin one together
 // with the minutes before it.
+import ./spell
 import ./tally { Tally }
 import ./usual { Level }
 import ./verdict { Verdict }
@@ -17,6 +18,9 @@ pub type Reading =
 
 // Returns a reading for each minute. Trouble is looked for first, so that no pool of good minutes
 // can hide it, and the successes from before an outage can't be used to show that it's over.
+//
+// Pools of good minutes overlap, so that it doesn't matter where the first one began. But a busy
+// minute lends nothing to the thin ones after it, and no success counts twice towards a recovery.
 pub fn read_minutes(minutes: [Tally], usual: Level) -> List<Reading> {
   claim result.size == minutes.size
   claim every at, reading in result { is_backed(reading, at, minutes, usual) }
@@ -24,7 +28,7 @@ pub fn read_minutes(minutes: [Tally], usual: Level) -> List<Reading> {
   claim every reading in result { spans_no_failure(reading, result) }
   claim misses_no_trouble(result, minutes, usual)
 
-  var readings = find_trouble(minutes, usual), earliest: Size = 0
+  var readings = find_trouble(minutes, usual), earliest: Size = 0, down_since: Size? = none
   spec troubled = readings
   for last in 0..minutes.size {
     invariant readings.size == minutes.size and earliest <= last
@@ -42,20 +46,24 @@ pub fn read_minutes(minutes: [Tally], usual: Level) -> List<Reading> {
 
     if readings[last] is :failing(_) {
       earliest = last + 1
+      down_since = last
     } else if shortest_with(:working, minutes, earliest, last + 1, usual) is some(stretch) {
       for at in stretch.from..stretch.to {
-        readings[at] = if verdict.looks_fine(minutes[at], usual) {
-          :working(stretch)
-        } else {
-          :unclear
-        }
+        if verdict.looks_fine(minutes[at], usual) { readings[at] = :working(stretch) }
       }
 
-      earliest = last + 1
+      if down_since is some(failed) and has_held(readings[failed..last + 1]) { down_since = none }
+      if stretch.from == last or down_since is not none { earliest = last + 1 }
     }
   }
 
   readings
+}
+
+// The latest of these readings have enough working minutes for a recovery.
+fn has_held(readings: [Reading]) -> Bool {
+  readings.last_items(spell.hold_minutes).count(each => each is :working(_))
+    >= spell.min_working_minutes
 }
 
 // A minute only takes its stretch's verdict if its own attempts agree. That dates an outage from

@@ -20,7 +20,7 @@ test "a busy connection is read a minute at a time" {
 }
 
 test "thin minutes are pooled, and an outage is dated from its first faults" {
-  expect letters("-------xxx") == "WWWWW??FFF"
+  expect letters("-------xxx") == "WWWWWWWFFF"
   expect letters("--_--_-") == "WW?WW?W"
 }
 
@@ -46,7 +46,7 @@ test "a thin minute is suspect once half of its attempts are faults" {
 
 test "stuck results are read as faults are, busy or thin" {
   expect letters("==S=MP_S") == "WWFWW??F"
-  expect letters("-------sxs") == "WWWWW??FFF"
+  expect letters("-------sxs") == "WWWWWWWFFF"
   expect letters("====ss") == "WWWWss"
 }
 
@@ -59,6 +59,17 @@ test "successes aren't borrowed from before an outage, or from a later busy minu
   expect letters("====X----") == "WWWWF????"
   expect letters("====xx") == "WWWWss"
   expect letters("X....=") == "F????W"
+}
+
+test "pools only overlap once a connection has recovered" {
+  burst = [Tally { succeeded: 19 }]
+  expect letters_of(burst + sketch.minutes("....")) == "WWWWW"
+  expect letters_of(sketch.minutes("X") + burst + sketch.minutes("....")) == "FWW???"
+  expect letters("X-------") == "FWWWWWWW"
+}
+
+test "a pool's earlier successes don't clear the suspect minutes at its end" {
+  expect letters_of(List.filled(7, Tally { succeeded: 19 }) + sketch.minutes(",,")) == "WWWWWWWss"
 }
 
 test "a minute that decides by itself is never drowned out" (traffic: List<Traffic>) {

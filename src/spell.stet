@@ -2,8 +2,8 @@
 // bank and a gateway. Minutes are positions in the list of verdicts.
 import ./verdict { Verdict }
 
-const hold_minutes = 10
-const min_working_minutes = 5
+pub const hold_minutes = 10
+pub const min_working_minutes = 5
 
 // `recovered` is the first minute after the spell, or none if no recovery was seen.
 pub data Spell { start: Size, last_failing: Size, recovered: Size? }
