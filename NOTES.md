@@ -56,7 +56,8 @@
 - A thin minute of successes is working if it's in any healthy pool, so `--last` doesn't change that.
   But it isn't pooled with an earlier minute that worked by itself, and while its connection is down,
   each minute is in just one pool.
-- A route isn't offered if a thin minute since its last working one was at least half faults.
+- A working minute offers no route, and doesn't speak for its gateway, if a thin minute since then was
+  at least half faults.
 - A thin minute starts no incident if its pool only shows trouble because of another one's faults.
 - A moved bank stops counting against its new gateway from its first failure there until either route
   recovers. That takes the same 30-minute link as blaming it, from a gateway that didn't look down.

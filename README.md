@@ -101,6 +101,8 @@ A page can have up to 16 MiB, and a row up to 4,294,967,295 attempts.
 - **A gateway** is blamed when that takes fewer assumptions than blaming its banks one by one. Banks
   that were already failing through the other gateway, and would be blamed anyway, don't count against
   it. So a standby isn't blamed for the failing banks that you move to it.
+- **A connection speaks for its gateway** if it isn't down, and had a working minute in the last five.
+  However thin it is, it also does if those five minutes have a success, and no fault or stuck result.
 - **A bank** is blamed for other failures, when one of its connections is failing, the other was
   failing in that minute or at most 30 minutes before, and neither had a working minute in between.
   So it's still found after you move its traffic. Its incident begins with the earliest such failure
@@ -122,6 +124,9 @@ A page can have up to 16 MiB, and a row up to 4,294,967,295 attempts.
   attempts. Customer mistakes are left out, and so are the minutes in which a connection was down. So
   a gateway with one attempt a minute in all, or that loses only half, can still be "All clear." There's
   no such warning while the whole gateway is being called, and it leaves the exit code alone.
+- **One success in five minutes is the least that speaks for a gateway.** If its healthy banks are
+  quieter than that, a few busy banks that are down can get it blamed. And if it does go down, each
+  quiet bank speaks for it until its first fault, so the call can be up to five minutes late.
 - **"Enough" is a fixed count,** so that a small trial of traffic can show that a route is back. 20
   successes in ten minutes can end an outage, however busy the connection usually is.
 - **Nothing is saved between runs.** An outage that went silent before the history, which begins 27

@@ -23,11 +23,8 @@ pub fn Census.of(state: Board, outages: Outages, at: Size) -> Census {
     failing_a: state.banks.count(bank => bank.a.is_failing(at)),
     failing_b: state.banks.count(bank => bank.b.is_failing(at)),
     failing_banks: state.banks.count(bank => bank.a.is_failing(at) or bank.b.is_failing(at)),
-
-    // The newest minutes are often mostly pending. If only this minute's readings counted, nothing
-    // would speak for the gateway then, and two bad connections would be enough to blame it.
-    working_a: state.banks.count(bank => bank.a.last_worked(at) is not none),
-    working_b: state.banks.count(bank => bank.b.last_worked(at) is not none),
+    working_a: state.banks.count(bank => bank.a.speaks_for_gateway(at)),
+    working_b: state.banks.count(bank => bank.b.speaks_for_gateway(at)),
     moved_a: count_moved(state, outages, :a, at),
     moved_b: count_moved(state, outages, :b, at),
   }

@@ -124,6 +124,17 @@ pub fn Connection.last_worked(self, at: Size) -> Size? {
   none
 }
 
+// It takes far less to speak for a gateway than to be a route, or to recover. The newest minutes
+// are often mostly pending, so the few before them count too.
+pub fn Connection.speaks_for_gateway(self, at: Size) -> Bool {
+  require at < @minutes.size
+
+  if @last_worked(at) is not none { return true }
+
+  recent = tally.total(@minutes[max(at + 1 - fresh_minutes, 0)..at + 1])
+  recent.succeeded > 0 and recent.strikes() == 0 and not @is_down(at)
+}
+
 // Returns its latest working minute, if traffic could be sent this way now. A hang that's too new
 // to be stuck blames nobody, but rules that out. It's normal for the last minute to be waiting.
 pub fn Connection.last_usable(self) -> Size? {

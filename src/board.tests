@@ -27,3 +27,16 @@ test "the board has both gateways' banks, each with its own usual level" {
   expect banks[2].a.usual.level == 2_000 and banks[2].a.is_working(180)
   expect banks[1].b.usual.basis == :assumed and banks[1].a.minutes == List.filled(181, Tally {})
 }
+
+test "a single success speaks for a gateway for five minutes, unless there was trouble too" {
+  (traffic, speaks) = each(
+    ("_.____", true),
+    ("._____", false),
+    (",.....", true),
+    (".,....", false),
+    (".s....", false),
+    ("=====x", false),
+    ("X.....", false),
+  )
+  expect sketch.connection(traffic).speaks_for_gateway(5) == speaks
+}
