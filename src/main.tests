@@ -598,6 +598,19 @@ test "a route that has just hung is unclear, but still speaks for its gateway" {
   })
 }
 
+test "a healthy bank's waiting results don't get its gateways blamed" {
+  outcomes = each(`{"00":90,"09":10}`, `{"00":88,"91":2,"09":10}`, `{"09":100}`)
+  with_gateways(() => {
+    for bank in ["011", "033", "044"] { Peers.draw(bank, "XXX", "XXX") }
+    for minutes_ago in 1..=15 {
+      for gateway in ["alpha", "beta"] { Peers.add(gateway, "058", minutes_ago, outcomes) }
+    }
+
+    calls = ["011", "033", "044"].map(bank => "Call {bank} (since 09:57, 95.0% failed).")
+    expect run_command("--short --stuck-after 15m") == short_form(1, calls.join(" "))
+  })
+}
+
 test "when both gateways are down, neither is offered as a route" {
   with_gateways(() => {
     for bank in ["011", "033", "044"] { Peers.draw(bank, "==XXX", "==XXX") }

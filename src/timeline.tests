@@ -397,3 +397,10 @@ test "one success a minute speaks for a gateway, until it turns into a fault" {
   fine = "=========="
   expect incidents_in(["{down} {fine}", "{down} {fine}", "......,,,, {quiet}"]) == "gateway a 6.."
 }
+
+test "banks whose results are waiting speak for their gateway, until those are stuck" {
+  down = "======XXXX ======XXXX"
+  expect incidents_in([down, down, down, "=PPPPPPPPP =PPPPPPPPP"])
+    == "bank 0 6.., bank 1 6.., bank 2 6.."
+  expect incidents_in([down, down, down, "======SSPP ======SSPP"]) == "gateway a 6.., gateway b 6.."
+}

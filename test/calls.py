@@ -113,7 +113,20 @@ def check_quiet_healthy_banks():
         assert result.returncode == 1 and "   Route: Beta works for 058.\n" in result.stdout, result
 
 
+def check_healthy_banks_with_results_waiting():
+    slow = {"00": 90, "09": 10}
+    failing, banks = [(BOTH, THREE, "14:50", BAD)], calls(THREE, "14:50")
+    expect([ALL_GOOD, (BOTH, TEN, "14:45", slow)] + failing, banks, "--stuck-after", "15m")
+    expect([ALL_GOOD, (BOTH, TEN, "14:55", slow)] + failing, banks)
+    expect(
+        [ALL_GOOD, (ALPHA, TEN, "14:45", slow), (ALPHA, THREE, "14:50", BAD), (BETA, ["044"], "14:50", BAD)],
+        calls(["044", "Alpha, about 033", "Alpha, about 058"], "14:50"),
+        settings=["GATEWAY_A_STUCK_AFTER=15m"],
+    )
+
+
 check_bad_news_beside_a_call()
 check_moving_banks_to_a_standby()
 check_a_gateway_whose_connections_are_all_thin()
 check_quiet_healthy_banks()
+check_healthy_banks_with_results_waiting()
