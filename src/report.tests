@@ -390,3 +390,59 @@ test "a gateway that mostly fails outside its incidents is either called or warn
 
   expect line.count("outside any incident") == warned
 }
+
+// Three of five banks go down at some point. The other two are healthy, busy or thin, but may have
+// had a bad minute. Within the limit, some or all of what will succeed is still waiting.
+fn slow_feed(name: Str, edit rng: random.Rng) -> Feed {
+  var source = Feed { name, stuck_after: 5 + rng.below(20) }
+  outage_start = 20 + rng.below(25)
+  for position in 0..5 {
+    busiest = rng.choice([1, 4, 100]) else panic("there are rates")
+    waiting_share = rng.choice([0.1, 0.5, 1.0]) else panic("there are shares")
+    bad_minute = rng.below(2 * span.end)
+    for minute in 0..span.end {
+      is_bad = if position < 3 { minute >= outage_start } else { minute == bad_minute }
+      var counted = if is_bad { Traffic.busy_faults.counted } else { Tally {} }
+      for _ in 0..busiest {
+        if rng.chance(0.02) {
+          counted.faults += 1
+        } else if minute >= span.end - source.stuck_after and rng.chance(waiting_share) {
+          counted.pending += 1
+        } else {
+          counted.succeeded += 1
+        }
+      }
+
+      source.ledger.record(
+        Slot { bank: "{position}", minute },
+        Entry { revision: 1, tally: counted },
+      )
+    }
+  }
+
+  source
+}
+
+fn waiting_to_successes(source: Feed) -> Feed {
+  var changed = Feed { name: source.name, stuck_after: source.stuck_after }
+  for slot, entry in source.ledger.entries {
+    was = as_of_the_end(entry.tally, slot.minute, source.stuck_after)
+    counted = Tally { ..was, succeeded: was.succeeded + was.waiting(), pending: was.stuck }
+    changed.ledger.record(slot, Entry { revision: 2, tally: counted })
+  }
+
+  changed
+}
+
+test "a gateway is only blamed if it still would be once its waiting results succeed" (seed: Int) {
+  var rng = random.new(seed)
+  feeds = Feeds { a: slow_feed("Alpha", edit rng), b: slow_feed("Beta", edit rng) }
+  settled = Feeds { a: waiting_to_successes(feeds.a), b: waiting_to_successes(feeds.b) }
+  later = report_from(settled, span.start).incidents
+  for incident in report_from(feeds, span.start).incidents
+      .filter(each => each.cause is :gateway(_)) {
+    for at in incident.sightings {
+      expect later.any(each => each.cause == incident.cause and each.sightings.has(at))
+    }
+  }
+}

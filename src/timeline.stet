@@ -467,13 +467,13 @@ spec fn is_failing(route: Connection, at: Int) -> Bool {
   route.readings.get(at) is some(:failing(_))
 }
 
-// It isn't down, and its last five minutes have a success, and no fault or stuck result.
+// It isn't down, and its last five minutes have a success or a waiting result, and no strike.
 spec fn is_untroubled(route: Connection, at: Int) -> Bool {
   if not (0 <= at < route.minutes.size) { return false }
 
   recent = route.minutes[max(at - 4, 0)..at + 1]
   not is_down(route, at)
-    and recent.sum(minute => minute.succeeded) > 0
+    and recent.sum(minute => minute.succeeded) + recent.sum(minute => minute.pending) > 0
     and recent.sum(minute => minute.faults) + recent.sum(minute => minute.stuck) == 0
 }
 
