@@ -13,7 +13,8 @@
 2. Silence or thin traffic never counts as recovery.
 3. Each fetched attempt is counted once, as succeeded, failed or pending, even when its minute is
    later revised. Each pending one is counted as either waiting or stuck.
-4. Nobody is blamed for customers' mistakes, or for results that are still waiting.
+4. Nobody is blamed for customers' mistakes, or for results that are still waiting. Nor is a gateway
+   blamed just because its healthy banks have results waiting.
 5. A connection that shows trouble is never left off the timeline.
 6. We're never told that a route works unless payments were seen to succeed on it.
 7. A gateway that couldn't be read never looks like good news.

@@ -103,6 +103,7 @@ A page can have up to 16 MiB, and a row up to 4,294,967,295 attempts.
   it. So a standby isn't blamed for the failing banks that you move to it.
 - **A connection speaks for its gateway** if it isn't down, and had a working minute in the last five.
   However thin it is, it also does if those five minutes have a success, and no fault or stuck result.
+  For this alone, waiting results count as successes, so they can't tip the blame onto a gateway.
 - **A bank** is blamed for other failures, when one of its connections is failing, the other was
   failing in that minute or at most 30 minutes before, and neither had a working minute in between.
   So it's still found after you move its traffic. Its incident begins with the earliest such failure
@@ -133,7 +134,7 @@ A page can have up to 16 MiB, and a row up to 4,294,967,295 attempts.
   hours back by default, is forgotten, and the command can exit with 0. One that fills over half of the
   history can look usual, as 16 hours at 30% faults do. Both need a longer `--last`.
 - **A hang is only an incident once it's past the limit,** so a longer limit means a later call. Until
-  then the exit code can be 0. Stuck results that are too thin to judge get a warning, but only if
+  then the exit code can be 0, and the banks that hang still speak for their gateway. Stuck results that are too thin to judge get a warning, but only if
   there are 20, in minutes that are mostly stuck.
 
 ## What's proved

@@ -3,34 +3,63 @@ import ./board { Board }
 import ./feed { Gateway }
 import ./spell { Spell }
 
-// How many connections are failing and working through each gateway, and how many banks are failing
-// through either. `moved_a` counts the banks that are failing through A alone, but are down anyway.
+// How many connections are failing through each gateway, how many speak for it, and how many banks
+// are failing through either. `moved_a` counts those that fail through A alone, but are down
+// anyway.
 pub data Census {
   failing_a: Size,
   failing_b: Size,
   failing_banks: Size,
   working_a: Size,
   working_b: Size,
-  moved_a: Size,
-  moved_b: Size,
+  moved_a: Size = 0,
+  moved_b: Size = 0,
 } where failing_banks <= failing_a + failing_b
 
-// For each bank, the spells in which it's down whatever the gateways are doing.
-pub type Outages = List<List<Spell>>
+pub fn census_by_minute(state: Board) -> List<Census> {
+  claim are_true_to(result, state)
 
-pub fn Census.of(state: Board, outages: Outages, at: Size) -> Census {
-  Census {
+  working_a = count_witnesses(state, :a)
+  working_b = count_witnesses(state, :b)
+  List.filled_by(state.size, at => Census {
     failing_a: state.banks.count(bank => bank.a.is_failing(at)),
     failing_b: state.banks.count(bank => bank.b.is_failing(at)),
     failing_banks: state.banks.count(bank => bank.a.is_failing(at) or bank.b.is_failing(at)),
-    working_a: state.banks.count(bank => bank.a.speaks_for_gateway(at)),
-    working_b: state.banks.count(bank => bank.b.speaks_for_gateway(at)),
-    moved_a: count_moved(state, outages, :a, at),
-    moved_b: count_moved(state, outages, :b, at),
-  }
+    working_a: working_a[at],
+    working_b: working_b[at],
+  })
 }
 
-fn count_moved(state: Board, outages: Outages, gateway: Gateway, at: Size) -> Size {
+// Returns how many of a gateway's connections speak for it in each minute.
+fn count_witnesses(state: Board, gateway: Gateway) -> List<Size> {
+  claim result.size == state.size
+  claim every at, count in result {
+    count >= state.banks.count(bank => bank.through(gateway).is_untroubled(at))
+  }
+
+  var counts = List.filled(state.size, Size(0))
+  for bank in state.banks {
+    testimony = bank.through(gateway).testimony()
+    counts =
+      List.filled_by(state.size, at => if testimony[at] { counts[at] + 1 } else { counts[at] })
+  }
+
+  counts
+}
+
+// `outages` has the spells in which each bank is down, whatever the gateways are doing.
+pub fn allowing_for(outages: [List<Spell>], censuses: [Census], state: Board) -> List<Census> {
+  proved require are_true_to(censuses, state)
+  claim are_true_to(result, state)
+
+  List.filled_by(state.size, at => Census {
+    ..censuses[at],
+    moved_a: count_moved(state, outages, :a, at),
+    moved_b: count_moved(state, outages, :b, at),
+  })
+}
+
+fn count_moved(state: Board, outages: [List<Spell>], gateway: Gateway, at: Size) -> Size {
   var moved: Size = 0
   for position, spells in outages {
     bank = state.banks[position]
@@ -77,4 +106,15 @@ pub fn Census.simplest(self) -> Explanation {
   if @assumptions(:only_b) < @assumptions(best) { best = :only_b }
   if @assumptions(:both) < @assumptions(best) { best = :both }
   best
+}
+
+// Each minute's census has just the failing connections, and at least the untroubled ones.
+pub spec fn are_true_to(censuses: [Census], state: Board) -> Bool {
+  censuses.size == state.size and every at, census in censuses {
+    census.failing_a == state.banks.count(bank => bank.a.readings.get(at) is some(:failing(_)))
+      and census.failing_b
+        == state.banks.count(bank => bank.b.readings.get(at) is some(:failing(_)))
+      and census.working_a >= state.banks.count(bank => bank.a.is_untroubled(at))
+      and census.working_b >= state.banks.count(bank => bank.b.is_untroubled(at))
+  }
 }

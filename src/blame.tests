@@ -2,7 +2,7 @@ import ./sketch
 
 fn simplest_at_end(rows: [Str]) -> Explanation {
   state = sketch.board_of(rows)
-  Census.of(state, [], state.size - 1).simplest()
+  census_by_minute(state)[state.size - 1].simplest()
 }
 
 test "a gateway is blamed when most of its banks fail" {

@@ -124,15 +124,37 @@ pub fn Connection.last_worked(self, at: Size) -> Size? {
   none
 }
 
-// It takes far less to speak for a gateway than to be a route, or to recover. The newest minutes
-// are often mostly pending, so the few before them count too.
-pub fn Connection.speaks_for_gateway(self, at: Size) -> Bool {
+// For each minute, whether it speaks for its gateway, or would if its waiting results succeeded.
+pub fn Connection.testimony(self) -> List<Bool> {
+  claim result.size == @minutes.size
+  claim every at in 0..@minutes.size { result[at] or not @is_untroubled(at) }
+
+  as_is = List.filled_by(@minutes.size, at => @speaks_for_gateway(at))
+  if @minutes.all(minute => minute.waiting() == 0) { return as_is }
+
+  at_best = Connection(@minutes.map(minute => minute.at_best()), @usual)
+  List.filled_by(@minutes.size, at => as_is[at] or at_best.speaks_for_gateway(at))
+}
+
+// It takes far less to speak for a gateway than to be a route, or to recover.
+fn Connection.speaks_for_gateway(self, at: Size) -> Bool {
   require at < @minutes.size
+  claim result or not @is_untroubled(at)
 
   if @last_worked(at) is not none { return true }
 
   recent = tally.total(@minutes[max(at + 1 - fresh_minutes, 0)..at + 1])
-  recent.succeeded > 0 and recent.strikes() == 0 and not @is_down(at)
+  recent.evidence() > 0 and recent.strikes() == 0 and not @is_down(at)
+}
+
+// It isn't down, and its last five minutes have a success or a waiting result, and no strike.
+pub spec fn Connection.is_untroubled(self, at: Int) -> Bool {
+  if not (0 <= at < @minutes.size) { return false }
+
+  recent = @minutes[max(at - 4, 0)..at + 1]
+  not @spells.any(down => down.has(at))
+    and recent.sum(minute => minute.succeeded) + recent.sum(minute => minute.pending) > 0
+    and recent.sum(minute => minute.faults) + recent.sum(minute => minute.stuck) == 0
 }
 
 // Returns its latest working minute, if traffic could be sent this way now. A hang that's too new

@@ -90,6 +90,11 @@ pub fn Tally.strikes(self) -> Int { @faults + @stuck }
 
 pub fn Tally.waiting(self) -> Size { @pending - @stuck }
 
+// What it would be if all of its waiting results succeeded.
+pub fn Tally.at_best(self) -> Tally {
+  Tally { ..self, succeeded: @succeeded + @waiting(), pending: @stuck }
+}
+
 // A stuck payment may still go through, so it's shown apart from the faults.
 pub fn Tally.strikes_text(self) -> Text {
   stuck = if @stuck > 0 { " and {@stuck.with_commas()} stuck" } else { "" }

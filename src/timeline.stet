@@ -1,6 +1,6 @@
 // Turns the board into incidents. Gateways are judged first, then banks on the failures that no
 // gateway explains, and then single connections on what's left.
-import ./blame { Census, Outages }
+import ./blame { Census }
 import ./board { Bank, Board, Connection }
 import ./failover { Sign }
 import ./feed { Gateway }
@@ -146,11 +146,13 @@ fn find_incidents(state: Board) -> List<Incident> {
 fn both_gateways_incidents(state: Board) -> List<Incident> {
   claim every incident in result { is_justified(incident, state) }
 
-  suspected = gateway_incidents(state, [], :a) + gateway_incidents(state, [], :b)
+  first = blame.census_by_minute(state)
+  suspected = gateway_incidents(state, first, :a) + gateway_incidents(state, first, :b)
   if suspected.is_empty() { return [] }
 
   outages = List.filled_by(state.banks.size, bank => outages_of(state, bank, suspected))
-  gateway_incidents(state, outages, :a) + gateway_incidents(state, outages, :b)
+  second = blame.allowing_for(outages, first, state)
+  gateway_incidents(state, second, :a) + gateway_incidents(state, second, :b)
 }
 
 // These begin when a bank fails through its second route, whether or not that gateway is suspected,
@@ -167,10 +169,11 @@ fn outages_of(state: Board, bank: Size, suspected: [Incident]) -> List<Spell> {
   )
 }
 
-fn gateway_incidents(state: Board, outages: Outages, gateway: Gateway) -> List<Incident> {
+fn gateway_incidents(state: Board, censuses: [Census], gateway: Gateway) -> List<Incident> {
+  proved require blame.are_true_to(censuses, state)
   claim every incident in result { is_justified(incident, state) }
 
-  verdicts = List.filled_by(state.size, at => gateway_verdict(state, outages, gateway, at))
+  verdicts = List.filled_by(state.size, at => gateway_verdict(state, censuses, gateway, at))
   proof recoveries_are_seen(:gateway(gateway), state, verdicts)
   routes = state.banks.flat_map(bank => bank.through(gateway).spells)
   spell.find_all(verdicts).map(found => Incident {
@@ -183,11 +186,12 @@ fn gateway_incidents(state: Board, outages: Outages, gateway: Gateway) -> List<I
 
 // Connections that went silent while they were down still count against the gateway, so moving
 // traffic away from it doesn't clear it.
-fn gateway_verdict(state: Board, outages: Outages, gateway: Gateway, at: Size) -> Verdict {
+fn gateway_verdict(state: Board, censuses: [Census], gateway: Gateway, at: Size) -> Verdict {
+  proved require blame.are_true_to(censuses, state)
   claim if result == :failing { is_seen_failing(:gateway(gateway), state, at) }
   claim if result == :working { is_seen_working(:gateway(gateway), state, at) }
 
-  if blame.blames(Census.of(state, outages, at).simplest(), gateway) { return :failing }
+  if blame.blames(censuses[at].simplest(), gateway) { return :failing }
 
   working = state.banks.count(bank => bank.through(gateway).is_working(at))
   down = state.banks.count(bank => bank.through(gateway).is_down(at))
@@ -399,7 +403,7 @@ spec fn is_near(reach: Spell, spell: Spell) -> Bool {
 spec fn is_seen_failing(cause: Cause, state: Board, at: Int) -> Bool {
   match cause {
     :gateway(gateway) => state.banks.count(bank => is_failing(bank.through(gateway), at))
-      >= 2 + state.banks.count(bank => is_untroubled(bank.through(gateway), at))
+      >= 2 + state.banks.count(bank => bank.through(gateway).is_untroubled(at))
     :bank(bank) => bank < state.banks.size
       and any then in at - 30..at + 1 { fails_both_ways(state.banks[bank], then, at) }
     :connection(gateway, bank) =>
@@ -465,16 +469,6 @@ spec fn is_seen_working(cause: Cause, state: Board, at: Int) -> Bool {
 
 spec fn is_failing(route: Connection, at: Int) -> Bool {
   route.readings.get(at) is some(:failing(_))
-}
-
-// It isn't down, and its last five minutes have a success or a waiting result, and no strike.
-spec fn is_untroubled(route: Connection, at: Int) -> Bool {
-  if not (0 <= at < route.minutes.size) { return false }
-
-  recent = route.minutes[max(at - 4, 0)..at + 1]
-  not is_down(route, at)
-    and recent.sum(minute => minute.succeeded) + recent.sum(minute => minute.pending) > 0
-    and recent.sum(minute => minute.faults) + recent.sum(minute => minute.stuck) == 0
 }
 
 // It's failing, and at least nine of the strikes that show it came while `other` wasn't working.
