@@ -54,9 +54,8 @@
 - The 30 minutes run from one connection's failing minute to the other's, even if those were judged
   in pools. A thin connection's last few faults aren't failing minutes unless they fill a pool. A
   single working minute breaks the link, though it's no recovery.
-- A thin minute of successes is working if it's in any healthy pool, so `--last` doesn't change that.
-  But it isn't pooled with an earlier minute that worked by itself, and while its connection is down,
-  each minute is in just one pool.
+- A pool of good minutes can begin at any minute, so `--last` doesn't change which ones work. It closes
+  as soon as it shows health. While a connection is down, each minute is in just one pool.
 - A working minute offers no route, and doesn't speak for its gateway, if a thin minute since then was
   at least half faults.
 - A thin minute starts no incident if its pool only shows trouble because of another one's faults.

@@ -19,8 +19,8 @@ pub type Reading =
 // Returns a reading for each minute. Trouble is looked for first, so that no pool of good minutes
 // can hide it, and the successes from before an outage can't be used to show that it's over.
 //
-// Pools of good minutes overlap, so that it doesn't matter where the first one began. But a busy
-// minute lends nothing to the thin ones after it, and no success counts twice towards a recovery.
+// Pools of good minutes overlap, so that it doesn't matter where the first one began. They don't
+// while the connection is down, so that no success counts twice towards a recovery.
 pub fn read_minutes(minutes: [Tally], usual: Level) -> List<Reading> {
   claim result.size == minutes.size
   claim every at, reading in result { is_backed(reading, at, minutes, usual) }
@@ -38,26 +38,32 @@ pub fn read_minutes(minutes: [Tally], usual: Level) -> List<Reading> {
       if reading is :failing(_) or troubled[at] is :failing(_) { reading == troubled[at] }
     }
 
-    // No later pool overwrites a minute that decided by itself.
+    // No later pool changes the verdict of a minute that decided by itself.
     invariant every at in 0..last { is_faithful(readings[at], minutes[at], usual) }
-    invariant every at in earliest..last {
-      troubled[at] is not :failing(_) and not verdict.shows_health(minutes[at], usual)
-    }
+    invariant every at in earliest..last { troubled[at] is not :failing(_) }
 
     if readings[last] is :failing(_) {
       earliest = last + 1
       down_since = last
-    } else if shortest_with(:working, minutes, earliest, last + 1, usual) is some(stretch) {
+    } else if shortest_with(:working, minutes, earliest, last + 1, usual) is some(stretch)
+        and not was_full_sooner(stretch, minutes, usual) {
       for at in stretch.from..stretch.to {
         if verdict.looks_fine(minutes[at], usual) { readings[at] = :working(stretch) }
       }
 
       if down_since is some(failed) and has_held(readings[failed..last + 1]) { down_since = none }
-      if stretch.from == last or down_since is not none { earliest = last + 1 }
+      if down_since is not none { earliest = last + 1 }
     }
   }
 
   readings
+}
+
+// A pool closes as soon as it shows health, so successes to spare can't carry the minutes after it.
+fn was_full_sooner(pool: Stretch, minutes: [Tally], usual: Level) -> Bool {
+  any to in pool.from + 1..pool.to {
+    verdict.judge(tally.total(minutes[pool.from..to]), usual) == :working
+  }
 }
 
 // The latest of these readings have enough working minutes for a recovery.

@@ -62,14 +62,17 @@ test "successes aren't borrowed from before an outage, or from a later busy minu
 }
 
 test "pools only overlap once a connection has recovered" {
-  burst = [Tally { succeeded: 19 }]
-  expect letters_of(burst + sketch.minutes("....")) == "WWWWW"
-  expect letters_of(sketch.minutes("X") + burst + sketch.minutes("....")) == "FWW???"
+  steady = List.filled(5, Tally { succeeded: 10 })
+  expect letters_of(steady) == "WWWWW"
+  expect letters_of(sketch.minutes("X") + steady) == "FWWWW?"
   expect letters("X-------") == "FWWWWWWW"
 }
 
-test "a pool's earlier successes don't clear the suspect minutes at its end" {
-  expect letters_of(List.filled(7, Tally { succeeded: 19 }) + sketch.minutes(",,")) == "WWWWWWWss"
+test "successes to spare carry neither a later trickle nor the faults before it" {
+  plenty = List.filled(5, Tally { succeeded: 19 })
+  expect letters_of(plenty + sketch.minutes("....")) == "WWWWWW???"
+  expect letters_of(plenty + sketch.minutes(",,.")) == "WWWWWss?"
+  expect letters_of(sketch.minutes("X") + plenty[..1] + sketch.minutes("....")) == "FWW???"
 }
 
 test "a minute that decides by itself is never drowned out" (traffic: List<Traffic>) {
