@@ -204,6 +204,10 @@ fn bank_incidents(state: Board, bank: Size, gateways: [Incident]) -> List<Incide
 
   signs = List.filled_by(state.size, at => sign_of(state, bank, gateways, at))
   verdicts = List.filled_by(state.size, at => bank_verdict(state, bank, signs, signs[at], at))
+  prove every at, verdict in verdicts {
+    verdict != :failing or is_seen_failing(:bank(bank), state, at)
+  }
+
   proof recoveries_are_seen(:bank(bank), state, verdicts)
   spell.find_all(verdicts).map(found => bank_incident(state, bank, signs, found))
 }
