@@ -62,6 +62,7 @@
 - A moved bank stops counting against its new gateway from its first failure there until either route
   recovers. That takes the same 30-minute link as blaming it, from a gateway that didn't look down.
 - Both gateways can be blamed at once. Trouble in a switch that they share would look like that.
+- Waiting results speak for a gateway, but don't end an incident that it already has.
 - A bank has recovered when either route works. A gateway has when at least as many of its
   connections work as are still down. Connections that lag behind are listed under the incident.
 - A gateway's or a bank's incident also explains its connections' failures for up to five minutes on

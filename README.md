@@ -127,15 +127,17 @@ A page can have up to 16 MiB, and a row up to 4,294,967,295 attempts.
   no such warning while the whole gateway is being called, and it leaves the exit code alone.
 - **One success in five minutes is the least that speaks for a gateway.** If its healthy banks are
   quieter than that, a few busy banks that are down can get it blamed. And if it does go down, each
-  quiet bank speaks for it until its first fault, so the call can be up to five minutes late.
+  quiet bank speaks for it until its first fault. So the call can be some minutes late, and a partial
+  outage can be shown as several connections.
 - **"Enough" is a fixed count,** so that a small trial of traffic can show that a route is back. 20
   successes in ten minutes can end an outage, however busy the connection usually is.
 - **Nothing is saved between runs.** An outage that went silent before the history, which begins 27
   hours back by default, is forgotten, and the command can exit with 0. One that fills over half of the
   history can look usual, as 16 hours at 30% faults do. Both need a longer `--last`.
 - **A hang is only an incident once it's past the limit,** so a longer limit means a later call. Until
-  then the exit code can be 0, and the banks that hang still speak for their gateway. Stuck results that are too thin to judge get a warning, but only if
-  there are 20, in minutes that are mostly stuck.
+  then the exit code can be 0, and the banks that hang still speak for their gateway. Stuck results
+  that are too thin to judge get a warning if a connection has 20, in minutes that are mostly stuck, or
+  by the rule above for a whole gateway.
 
 ## What's proved
 
@@ -159,8 +161,11 @@ pooling them, is only tested. The rules below speak of minutes as they were mark
   apart, with no working minute on either in between. Each needs enough attempts of its own, with nine
   or more faults and stuck results that came while the other wasn't working. The incident begins with
   such a failure, and neither connection works from then until the bank is blamed.
-- **Blaming a gateway.** A gateway is blamed only if two or more of its connections were failing in the
-  same minute. That its healthy connections count in its favor is only tested.
+- **Blaming a gateway.** A gateway is blamed only if, in the same minute, it had at least two more
+  failing connections than untroubled ones. One is untroubled if it isn't down, and its last five
+  minutes have a success or a waiting result, and no fault or stuck result. That its other healthy
+  connections count in its favor, and that banks which were moved to it don't count against it, are
+  only tested.
 - **Recovery.** A connection is down from a failing minute until its first recovery, and at no other
   time. An incident ends only in a minute when its cause was working, as it was in five of the ten
   minutes from then. For a bank, that takes one working connection. For a gateway, it takes at least
@@ -169,9 +174,11 @@ pooling them, is only tested. The rules below speak of minutes as they were mark
   anything. This is about one run, which doesn't know of an outage from before its history.
 - **Mistakes and pending results.** Whether a set of attempts is failing or working doesn't depend on
   customer mistakes, or on revising stuck results to faults. A set that's failing or working stays so,
-  however its waiting results turn out. None of this is proved of whole incidents. That mistakes change
-  no incident, and such revisions no incident, route or exit code, is only tested. **Waiting results can
-  change whom you're told to call,** since a healthy connection is unclear while too many are waiting.
+  whichever of its waiting results succeed, become faults or get stuck, though not if they turn out to
+  be mistakes. None of this is proved of whole incidents. That mistakes change no incident, and such
+  revisions no incident, route or exit code, is only tested. So is that a blamed gateway would still be
+  blamed if its waiting results succeeded. **Waiting results can still change a call,** since they
+  can't show a recovery, or that a bank's other route works.
 - **No failure is left out.** If up to ten minutes in a row of a connection's attempts add up to
   failing, at least one of them is marked as failing. Each failing minute in the period is in, or
   within five minutes of, a listed incident for that connection, its bank or its gateway. For thin
@@ -188,8 +195,8 @@ pooling them, is only tested. The rules below speak of minutes as they were mark
 - **The short form.** No name can put a line feed or a carriage return in the line. That Unicode's
   other line breaks are replaced, and that nothing else is printed, is only tested. The line is made
   from a list of bad news, which is never empty if a gateway wasn't read in full, an incident is open
-  or a connection is down. What's in that list is only tested, and so is that the line says
-  "All clear." only when it's empty.
+  or a connection is down, and which has each gateway's warnings. What else is in that list is only
+  tested, and so is that the line prints it, and says "All clear." only when it's empty.
 
 ## What's checked as it runs
 
