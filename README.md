@@ -11,7 +11,7 @@ put down to a gateway, a bank or one connection between them, with any route tha
 Part of what the demo prints:
 
     Call Alpha, about UBA (033) (incident 3).
-    Connections at 12:00: 16 working, 1 not recovered, 3 unclear.
+    Connections at 12:00: 17 working, 1 not recovered, 2 unclear.
 
     1. 09:30 to 09:55 (25 minutes): bank Zenith (057)
        It failed through both gateways.
