@@ -43,7 +43,8 @@ word alone would then be enough to blame a bank.
 It exits with 0 if it found no open trouble, 1 if an incident is open or a connection hasn't
 recovered, 2 for a bad option or setting, and 3 if a gateway couldn't be read in full. In that last
 case it still reports on what it got, under a line that says `INCOMPLETE`. A gateway with no attempts
-at all, in the period and the 24 hours before, counts as not read in full.
+at all, in the period and the 24 hours before, counts as not read in full. Warnings don't change the
+exit code.
 
 ## One line for a chat channel
 
@@ -86,8 +87,9 @@ RFC 3339, and `to` is left out of the range. While `next` is set, it asks again 
      "next": null}
 
 A row has all the attempts that began in that minute, by response code, and its highest revision
-stands. Both gateways have to use the same bank codes, and `bank_name` is optional. The table in
-src/tally.stet sorts the response codes into successes, customer mistakes, faults and pending.
+stands. Of two with the same revision, the one fetched later does. Both gateways have to use the same
+bank codes, and `bank_name` is optional. The table in src/tally.stet sorts the response codes into
+successes, customer mistakes, faults and pending.
 A page can have up to 16 MiB, and a row up to 4,294,967,295 attempts.
 
 ## How it decides
@@ -97,7 +99,9 @@ A page can have up to 16 MiB, and a row up to 4,294,967,295 attempts.
 - **Enough** is 20 attempts, not counting customer mistakes. Thin minutes are pooled, up to ten.
 - **Failing** is 10 points or more above usual, and far beyond chance, even if all waiting succeed.
 - **Working** is at most 5 points above usual, even if all waiting fail. Anything else is unclear.
-- **Recovered** is five working minutes within ten, with no failing one among them.
+- **Recovered** is five working minutes within ten, with no failing one among them. A bank has
+  recovered when either route works, and a gateway when at least as many of its connections work as are
+  still down.
 - **A gateway** is blamed when that takes fewer assumptions than blaming its banks one by one. Banks
   that were already failing through the other gateway, and would be blamed anyway, don't count against
   it. So a standby isn't blamed for the failing banks that you move to it.
@@ -129,6 +133,9 @@ A page can have up to 16 MiB, and a row up to 4,294,967,295 attempts.
   quieter than that, a few busy banks that are down can get it blamed. And if it does go down, each
   quiet bank speaks for it until its first fault. So the call can be some minutes late, and a partial
   outage can be shown as several connections.
+- **A gateway stays blamed if the banks that you move off it fail elsewhere too.** Say that Beta carries
+  only 033 and 058, both fail, and they then fail through an Alpha that otherwise works. You're told to
+  call Beta, and to call Alpha about each bank.
 - **"Enough" is a fixed count,** so that a small trial of traffic can show that a route is back. 20
   successes in ten minutes can end an outage, however busy the connection usually is.
 - **Nothing is saved between runs.** An outage that went silent before the history, which begins 27
