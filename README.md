@@ -145,6 +145,13 @@ A page can have up to 16 MiB, and a row up to 4,294,967,295 attempts.
   then the exit code can be 0, and the banks that hang still speak for their gateway. Stuck results
   that are too thin to judge get a warning if a connection has 20, in minutes that are mostly stuck, or
   by the rule above for a whole gateway.
+- **Some trouble gets no warning.** One bank's silence gets none, and nor does a gateway with nothing but
+  customer mistakes. Nor do stuck results under the threshold, and an incident that's over doesn't say
+  not to resend them.
+- **A call can outlast the trouble,** if traffic comes in batches, isn't moved back, or stays a little
+  worse than usual.
+- **On a route with no history, an outage can look usual after five hours.**
+- **A route can be offered through a gateway that has just gone down** for its other banks.
 
 ## What's proved
 
