@@ -72,13 +72,17 @@ class Gateways:
         after = first + PAGE_SIZE
         return {"rows": rows[first:after], "next": str(after) if after < len(rows) else None}
 
+    def status(self, url):
+        return 200
+
     def run(self, command, **options):
         gateways = self
 
         class Handler(http.server.BaseHTTPRequestHandler):
             def do_GET(self):
-                body = json.dumps(gateways.page(urllib.parse.urlsplit(self.path))).encode()
-                self.send_response(200)
+                url = urllib.parse.urlsplit(self.path)
+                body = json.dumps(gateways.page(url)).encode()
+                self.send_response(gateways.status(url))
                 self.send_header("Content-Length", str(len(body)))
                 self.end_headers()
                 self.wfile.write(body)

@@ -48,10 +48,14 @@ def outcomes_by_minute(changes):
     }
 
 
-def run(changes, *options, settings=(), revised=(), names=None):
-    """`revised` has changes that are also sent, at a higher revision. `names` is by gateway and bank."""
+def run(changes, *options, settings=(), revised=(), names=None, status=None):
+    """`revised` has changes that are also sent, at a higher revision. `names` is by gateway and bank.
+
+    `status` is a function that chooses each request's status from its URL.
+    """
     revisions = {2: outcomes_by_minute(revised), 1: outcomes_by_minute(changes)}
     served = gateways.Gateways()
+    served.status = status or served.status
     served.rows = functools.cache(lambda asked, start, end: [
         {
             "minute": datetime.datetime.fromtimestamp(minute * 60, datetime.timezone.utc).isoformat(),

@@ -94,5 +94,27 @@ def check_moving_banks_to_a_standby():
         expect_short_line(IDLE_BETA + changes, 1, news)
 
 
+def check_that_a_standby_is_excused_for_30_minutes():
+    left = IDLE_BETA + fails_until(ALPHA, TWO, "14:00", "14:10")
+    expect_short_line(left + [(BETA, TWO, "14:39", BAD)], 1, calls(TWO, "14:00"))
+    expect_short_line(
+        left + [(BETA, TWO, "14:40", BAD)],
+        1,
+        calls(["Alpha, about 033", "Alpha, about 058"], "14:00") + " " + calls(["Beta"], "14:40"),
+    )
+
+
+def check_that_a_gateway_stays_blamed_once_its_only_banks_are_moved():
+    only_on_beta = [(ALPHA, TEN, ALWAYS, GOOD), (ALPHA, TWO, ALWAYS, NO_ROWS), (BETA, TWO, ALWAYS, GOOD)]
+    expect_short_line(
+        only_on_beta + fails_until(BETA, TWO, "14:20", "14:30") + [(ALPHA, TWO, "14:30", BAD)],
+        1,
+        f"{calls(['Beta'], '14:20')} {calls(['Alpha, about 033', 'Alpha, about 058'], '14:30')}"
+        " Warning: Beta has reported no attempts after 14:29.",
+    )
+
+
 check_moving_one_bank()
 check_moving_banks_to_a_standby()
+check_that_a_standby_is_excused_for_30_minutes()
+check_that_a_gateway_stays_blamed_once_its_only_banks_are_moved()

@@ -19,6 +19,12 @@ def check_quiet_healthy_banks():
     )
 
 
+def check_that_a_success_speaks_for_five_minutes():
+    quiet = [TEN_GOOD, (BOTH, THREE, "14:56", BAD), (BOTH, SEVEN, ALWAYS, {"00": 1})]
+    expect_short_line(quiet + [(BOTH, SEVEN, "14:56", NO_ROWS)], 1, calls(THREE, "14:56"))
+    expect_short_line(quiet + [(BOTH, SEVEN, "14:55", NO_ROWS)], 1, calls(["Alpha", "Beta"], "14:59"))
+
+
 def check_a_quiet_route():
     for options in ([], ["--last", "45m"]):
         result = run([TEN_GOOD, (ALPHA, ["058"], "14:30", BAD), (BETA, ["058"], ALWAYS, {"00": 2})], *options)
@@ -39,5 +45,6 @@ def check_healthy_banks_with_results_waiting():
 
 
 check_quiet_healthy_banks()
+check_that_a_success_speaks_for_five_minutes()
 check_a_quiet_route()
 check_healthy_banks_with_results_waiting()
