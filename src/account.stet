@@ -2,9 +2,9 @@
 import ./board { Bank, Board, Connection }
 import ./detour { Detour }
 import ./feed { Feeds, Gateway }
+import ./incident { Incident, max_lag }
 import ./period { Period }
 import ./tally { Tally }
-import ./timeline { Incident }
 
 pub type Account { incident: read Incident, watched: Period, feeds: read Feeds, state: read Board }
 
@@ -113,7 +113,7 @@ fn Account.stragglers(self, end: Size) -> List<Text> {
       route = "{@name(gateway)} to {bank.name}"
       match down.recovered {
         none => lines.push("{route} hasn't been seen to recover.")
-        some(later) if later > end + timeline.max_lag =>
+        some(later) if later > end + max_lag =>
           lines.push("{route} wasn't seen to recover until {@time(later)}.")
         some(_) => {}
       }

@@ -5,8 +5,9 @@ import ./account { Account }
 import ./blind_spot
 import ./board { Board, Connection }
 import ./feed { Feeds, Gateway }
+import ./incident { Cause, Incident }
 import ./period { Period }
-import ./timeline { Cause, Incident }
+import ./timeline
 
 // `span` is the period that was asked for, and `watched` is that together with its history.
 pub type Report {
