@@ -4,8 +4,10 @@ import unicode
 import ./account { Account }
 import ./blind_spot
 import ./board { Board, Connection }
+import ./coverage
 import ./feed { Feeds, Gateway }
 import ./incident { Cause, Incident }
+import ./justification
 import ./period { Period }
 import ./timeline
 
@@ -20,8 +22,8 @@ pub type Report {
   claim @watched.start <= @span.start < @span.end and @span.end == @watched.end
   claim @state.is_true_to(@feeds, @watched)
   claim @state.has_levels_from(@span.start - @watched.start)
-  claim every incident in @incidents { timeline.is_justified(incident, @state) }
-  claim timeline.leaves_nothing_out(@incidents, @state, @span.start - @watched.start)
+  claim every incident in @incidents { justification.is_justified(incident, @state) }
+  claim coverage.leaves_nothing_out(@incidents, @state, @span.start - @watched.start)
 
 // The history is judged too. Otherwise an outage that had ended in silence would pass for over as
 // soon as its last failure slid out of the period.
