@@ -196,6 +196,9 @@ pub fn Bank.through(self, gateway: Gateway) -> read Connection {
   }
 }
 
+// One working route clears the bank.
+pub fn Bank.is_working(self, at: Size) -> Bool { @a.is_working(at) or @b.is_working(at) }
+
 // Either connection's minute is a working one, whether or not that makes a recovery.
 pub fn Bank.has_working_minute(self, at: Size) -> Bool {
   @a.readings[at] is :working(_) or @b.readings[at] is :working(_)

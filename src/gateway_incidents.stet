@@ -1,11 +1,11 @@
 // Finds the incidents in which a whole gateway was down.
-import ./bank_incidents
 import ./blame { Census }
 import ./board { Board }
 import ./feed { Gateway }
 import ./incident { Incident }
 import ./justification { is_justified, is_seen_failing, is_seen_working, recoveries_are_seen }
 import ./spell
+import ./standby
 import ./verdict { Verdict }
 
 // A standby gateway looks down if it's only sent the banks that were failing already. So a first
@@ -14,11 +14,10 @@ pub fn find(state: Board) -> List<Incident> {
   claim every incident in result { is_justified(incident, state) }
 
   first = blame.census_by_minute(state)
-  suspected = incidents_of(state, first, :a) + incidents_of(state, first, :b)
-  if suspected.is_empty() { return [] }
+  suspects = incidents_of(state, first, :a) + incidents_of(state, first, :b)
+  if suspects.is_empty() { return [] }
 
-  outages =
-    List.filled_by(state.banks.size, bank => bank_incidents.outages_of(state, bank, suspected))
+  outages = List.filled_by(state.banks.size, bank => standby.outages_of(state, bank, suspects))
   second = blame.allowing_for(outages, first, state)
   incidents_of(state, second, :a) + incidents_of(state, second, :b)
 }
