@@ -2,7 +2,7 @@ import ./sketch
 
 fn simplest_at_end(rows: [Str]) -> Explanation {
   state = sketch.board_of(rows)
-  census_by_minute(state)[state.size - 1].simplest()
+  census_by_minute(state)[state.size - 1].simplest(none_moved)
 }
 
 test "a gateway is blamed when most of its banks fail" {
