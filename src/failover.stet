@@ -85,6 +85,7 @@ fn is_cleared(routes: Bank, other: Connection, at: Size, minute: Size) -> Bool {
 
 // The failure would be held against the bank if its gateway weren't down.
 pub fn would_be_held_against_bank(routes: Bank, gateway: Gateway, at: Size) -> Bool {
+  require at < routes.a.minutes.size == routes.b.minutes.size
   claim if result {
     is_failing_beside(routes.through(gateway), routes.through(feed.other(gateway)), at)
   }
