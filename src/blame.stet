@@ -8,8 +8,8 @@ pub data Census {
   failing_a: Size,
   failing_b: Size,
   failing_banks: Size,
-  working_a: Size,
-  working_b: Size,
+  speaking_for_a: Size,
+  speaking_for_b: Size,
 } where failing_banks <= failing_a + failing_b
 
 // How many banks fail through each gateway alone, but were moved to it and are down anyway.
@@ -20,19 +20,19 @@ pub const none_moved = Moved { to_a: 0, to_b: 0 }
 pub fn census_by_minute(state: Board) -> List<Census> {
   claim are_true_to(result, state)
 
-  working_a = count_witnesses(state, :a)
-  working_b = count_witnesses(state, :b)
+  speaking_for_a = count_speaking_for(state, :a)
+  speaking_for_b = count_speaking_for(state, :b)
   List.filled_by(state.size, at => Census {
     failing_a: state.banks.count(bank => bank.a.is_failing(at)),
     failing_b: state.banks.count(bank => bank.b.is_failing(at)),
     failing_banks: state.banks.count(bank => bank.a.is_failing(at) or bank.b.is_failing(at)),
-    working_a: working_a[at],
-    working_b: working_b[at],
+    speaking_for_a: speaking_for_a[at],
+    speaking_for_b: speaking_for_b[at],
   })
 }
 
 // Returns how many of a gateway's connections speak for it in each minute.
-fn count_witnesses(state: Board, gateway: Gateway) -> List<Size> {
+fn count_speaking_for(state: Board, gateway: Gateway) -> List<Size> {
   claim result.size == state.size
   claim every at, count in result {
     count >= state.banks.count(bank => bank.through(gateway).is_untroubled(at))
@@ -40,9 +40,8 @@ fn count_witnesses(state: Board, gateway: Gateway) -> List<Size> {
 
   var counts = List.filled(state.size, Size(0))
   for bank in state.banks {
-    testimony = bank.through(gateway).testimony()
-    counts =
-      List.filled_by(state.size, at => if testimony[at] { counts[at] + 1 } else { counts[at] })
+    speaks = bank.through(gateway).speaks_for_gateway_by_minute()
+    counts = List.filled_by(state.size, at => if speaks[at] { counts[at] + 1 } else { counts[at] })
   }
 
   counts
@@ -58,14 +57,14 @@ pub table blames(explanation: Explanation, gateway: Gateway) -> Bool {
   _       | _  => false
 }
 
-// Counts what has to be assumed: each gateway that's down, each connection that works in spite of
-// that, and a fault for each bank whose failures are left over, now or from before it was moved.
+// Counts what has to be assumed: each gateway that's down, each connection that speaks for it
+// anyway, and a fault for each bank whose failures are left over, now or from before it was moved.
 fn Census.assumptions(self, moved: Moved, explanation: Explanation) -> Int {
   match explanation {
     :neither => @failing_banks
-    :only_a => 1 + @working_a + moved.to_a + @failing_b
-    :only_b => 1 + @working_b + moved.to_b + @failing_a
-    :both => 2 + @working_a + @working_b + moved.to_a + moved.to_b
+    :only_a => 1 + @speaking_for_a + moved.to_a + @failing_b
+    :only_b => 1 + @speaking_for_b + moved.to_b + @failing_a
+    :both => 2 + @speaking_for_a + @speaking_for_b + moved.to_a + moved.to_b
   }
 }
 
@@ -75,8 +74,8 @@ pub fn Census.simplest(self, moved: Moved) -> Explanation {
 
   // One bank's trouble is never put down to a gateway, and nor is trouble that spares most banks,
   // or that came to it with their traffic.
-  claim if blames(result, :a) { @failing_a - moved.to_a >= @working_a + 2 }
-  claim if blames(result, :b) { @failing_b - moved.to_b >= @working_b + 2 }
+  claim if blames(result, :a) { @failing_a - moved.to_a >= @speaking_for_a + 2 }
+  claim if blames(result, :b) { @failing_b - moved.to_b >= @speaking_for_b + 2 }
 
   var best = Explanation.neither
   if @assumptions(moved, :only_a) < @assumptions(moved, best) { best = :only_a }
@@ -91,7 +90,7 @@ pub spec fn are_true_to(censuses: [Census], state: Board) -> Bool {
     census.failing_a == state.banks.count(bank => bank.a.readings.get(at) is some(:failing(_)))
       and census.failing_b
         == state.banks.count(bank => bank.b.readings.get(at) is some(:failing(_)))
-      and census.working_a >= state.banks.count(bank => bank.a.is_untroubled(at))
-      and census.working_b >= state.banks.count(bank => bank.b.is_untroubled(at))
+      and census.speaking_for_a >= state.banks.count(bank => bank.a.is_untroubled(at))
+      and census.speaking_for_b >= state.banks.count(bank => bank.b.is_untroubled(at))
   }
 }

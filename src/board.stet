@@ -9,7 +9,7 @@ import ./tally { Tally }
 import ./usual { Usual }
 import ./verdict { Verdict }
 
-// How long a working minute still speaks for its connection.
+// How long a working minute still shows that its connection works.
 pub const fresh_minutes = 5
 
 pub type Connection {
@@ -124,20 +124,20 @@ pub fn Connection.last_worked(self, at: Size) -> Size? {
   none
 }
 
-// For each minute, whether it speaks for its gateway, or would if its waiting results succeeded.
-pub fn Connection.testimony(self) -> List<Bool> {
+// It speaks for its gateway if it does as it is, or would if its waiting results succeeded.
+pub fn Connection.speaks_for_gateway_by_minute(self) -> List<Bool> {
   claim result.size == @minutes.size
   claim every at in 0..@minutes.size { result[at] or not @is_untroubled(at) }
 
-  as_is = List.filled_by(@minutes.size, at => @speaks_for_gateway(at))
+  as_is = List.filled_by(@minutes.size, at => @speaks_for_gateway_as_is(at))
   if @minutes.all(minute => minute.waiting() == 0) { return as_is }
 
   at_best = Connection(@minutes.map(minute => minute.at_best()), @usual)
-  List.filled_by(@minutes.size, at => as_is[at] or at_best.speaks_for_gateway(at))
+  List.filled_by(@minutes.size, at => as_is[at] or at_best.speaks_for_gateway_as_is(at))
 }
 
 // It takes far less to speak for a gateway than to be a route, or to recover.
-fn Connection.speaks_for_gateway(self, at: Size) -> Bool {
+fn Connection.speaks_for_gateway_as_is(self, at: Size) -> Bool {
   require at < @minutes.size
   claim result or not @is_untroubled(at)
 

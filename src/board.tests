@@ -38,5 +38,5 @@ test "a single success speaks for a gateway for five minutes, unless there was t
     ("=====x", false),
     ("X.....", false),
   )
-  expect sketch.connection(traffic).speaks_for_gateway(5) == speaks
+  expect sketch.connection(traffic).speaks_for_gateway_as_is(5) == speaks
 }
