@@ -54,7 +54,7 @@ fn silence(state: Board, gateway: Gateway, watched: Period) -> Text? {
 // since an incident tells of that. A short period has few or no minutes past the limit, so it goes
 // back far enough to have a pool's worth.
 fn backlog(state: Board, gateway: Gateway, limit: Size, watched: Period, span: Period) -> Text? {
-  start = (span.end - limit - reading.max_stretch).clamp(watched.start, span.start)
+  start = (span.end - limit - reading.max_pool_minutes).clamp(watched.start, span.start)
   var stuck_minutes = List<Minute>(), names = List<Text>(), total = 0
   for bank in state.banks {
     route = bank.through(gateway)

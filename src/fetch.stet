@@ -8,8 +8,8 @@ import ./feed { Feed, Page, Row }
 import ./ledger { Entry, Slot }
 import ./period { Period, WholeMinutes }
 
-const max_attempts = 3
-const min_attempt_time = 10s
+const max_tries = 3
+const min_try_time = 10s
 
 pub type Source { name: Text, stuck_after: Size, api: web.Client }
 
@@ -64,8 +64,8 @@ fn name_or(name: Str, fallback: Str) -> Text {
 }
 
 fn Source.new(name: Str, stuck_after: Size, api: web.Client, time_limit: Duration) -> Source {
-  retry = web.Retry { max_attempts, statuses: [429, 500, 502, 503, 504] }
-  timeout = max(time_limit / max_attempts, min_attempt_time)
+  retry = web.Retry { max_attempts: max_tries, statuses: [429, 500, 502, 503, 504] }
+  timeout = max(time_limit / max_tries, min_try_time)
   Source { name, stuck_after, api: web.Client { ..api, retry, timeout } }
 }
 

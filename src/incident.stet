@@ -92,7 +92,7 @@ pub spec fn Incident.accounts_for(
         .any(down => down.has(at) and down.overlaps(@reach)))
 }
 
-// Stretches a gateway's or a bank's spell over the spells of its connections that began a little
+// Widens a gateway's or a bank's spell over the spells of its connections that began a little
 // sooner, or went on failing a little longer. They would otherwise be incidents of their own.
 pub fn widened(found: Spell, routes: [Spell]) -> Spell {
   claim is_near(result, found)

@@ -1,18 +1,18 @@
-// Reads one connection minute by minute. A busy minute is judged by itself, and a thin one together
-// with the minutes before it.
+// Reads one connection minute by minute. A busy minute is judged by itself, and a thin one in a
+// pool with the minutes before it.
 import ./spell
 import ./tally { Tally }
 import ./usual { Level }
 import ./verdict { Verdict }
 
-pub const max_stretch = 10
+pub const max_pool_minutes = 10
 
 // The minutes `from..to`, which were judged together, and their total.
-pub data Stretch { from: Size, to: Size, counted: Tally }
+pub data Pool { from: Size, to: Size, counted: Tally }
 
 pub type Reading =
-  | failing(Stretch)
-  | working(Stretch)
+  | failing(Pool)
+  | working(Pool)
   | suspect  // too thin to judge, but at least half of its attempts were strikes
   | unclear
 
@@ -45,10 +45,10 @@ pub fn read_minutes(minutes: [Tally], usual: Level) -> List<Reading> {
     if readings[last] is :failing(_) {
       earliest = last + 1
       down_since = last
-    } else if shortest_with(:working, minutes, earliest, last + 1, usual) is some(stretch)
-        and not was_full_sooner(stretch, minutes, usual) {
-      for at in stretch.from..stretch.to {
-        if verdict.looks_fine(minutes[at], usual) { readings[at] = :working(stretch) }
+    } else if shortest_with(:working, minutes, earliest, last + 1, usual) is some(pool)
+        and not was_full_sooner(pool, minutes, usual) {
+      for at in pool.from..pool.to {
+        if verdict.looks_fine(minutes[at], usual) { readings[at] = :working(pool) }
       }
 
       if down_since is some(failed) and has_held(readings[failed..last + 1]) { down_since = none }
@@ -60,7 +60,7 @@ pub fn read_minutes(minutes: [Tally], usual: Level) -> List<Reading> {
 }
 
 // A pool closes as soon as it shows health, so successes to spare can't carry the minutes after it.
-fn was_full_sooner(pool: Stretch, minutes: [Tally], usual: Level) -> Bool {
+fn was_full_sooner(pool: Pool, minutes: [Tally], usual: Level) -> Bool {
   any to in pool.from + 1..pool.to {
     verdict.judge(tally.total(minutes[pool.from..to]), usual) == :working
   }
@@ -72,7 +72,7 @@ fn has_held(readings: [Reading]) -> Bool {
     >= spell.min_working_minutes
 }
 
-// A minute only takes its stretch's verdict if its own attempts agree. That dates an outage from
+// A minute only takes its pool's verdict if its own attempts agree. That dates an outage from
 // its first strikes, and leaves a silent minute unclear.
 fn find_trouble(minutes: [Tally], usual: Level) -> List<Reading> {
   claim result.size == minutes.size
@@ -92,7 +92,8 @@ fn find_trouble(minutes: [Tally], usual: Level) -> List<Reading> {
 
   var readings = minutes.map(minute => unjudged(minute)), earliest: Size = 0
   for last in 0..minutes.size {
-    // A pool begins after the latest failing minute, so any run that reaches further back has one.
+    // A pool begins after the latest failing minute, so any that reached further back would have
+    // one.
     invariant earliest <= last and (earliest == 0 or readings[earliest - 1] is :failing(_))
     invariant every at in 0..last {
       fails_alone(readings[at]) or not verdict.shows_trouble(minutes[at], usual)
@@ -101,10 +102,10 @@ fn find_trouble(minutes: [Tally], usual: Level) -> List<Reading> {
     invariant every at in earliest..last { not verdict.shows_trouble(minutes[at], usual) }
     invariant misses_no_trouble(readings[..last], minutes, usual)
 
-    stretch = shortest_with(:failing, minutes, earliest, last + 1, usual) else continue
+    pool = shortest_with(:failing, minutes, earliest, last + 1, usual) else continue
     spec before = earliest
-    proof trouble_has_a_bad_minute(minutes, stretch.from, stretch.to, usual)
-    for at in stretch.from..stretch.to {
+    proof trouble_has_a_bad_minute(minutes, pool.from, pool.to, usual)
+    for at in pool.from..pool.to {
       invariant readings.size == minutes.size and every done, reading in readings {
         reading is not :working(_) and is_backed(reading, done, minutes, usual)
       }
@@ -114,7 +115,7 @@ fn find_trouble(minutes: [Tally], usual: Level) -> List<Reading> {
         and (at <= last or earliest == at or not verdict.shows_trouble(minutes[last], usual))
 
       if verdict.looks_bad(minutes[at], usual) {
-        readings[at] = :failing(stretch)
+        readings[at] = :failing(pool)
         earliest = at + 1
       }
     }
@@ -131,69 +132,68 @@ fn unjudged(minute: Tally) -> Reading {
   }
 }
 
-// Returns the shortest stretch that ends at `to` and has this verdict.
+// Returns the shortest pool that ends at `to` and has this verdict.
 fn shortest_with(
   wanted: Verdict,
   minutes: [Tally],
   earliest: Size,
   to: Size,
   usual: Level,
-) -> Stretch? {
+) -> Pool? {
   require to <= minutes.size
-  claim if result is some(stretch) {
-    stretch.from >= earliest
-      and stretch.to == to
-      and is_true_to(stretch, minutes)
-      and verdict.judge(stretch.counted, usual) == wanted
+  claim if result is some(pool) {
+    pool.from >= earliest
+      and pool.to == to
+      and is_true_to(pool, minutes)
+      and verdict.judge(pool.counted, usual) == wanted
   }
 
-  claim every run: Stretch {
-    if run.from >= earliest
-        and run.to == to
-        and is_true_to(run, minutes)
+  claim every other: Pool {
+    if other.from >= earliest
+        and other.to == to
+        and is_true_to(other, minutes)
         and wanted == :failing
-        and verdict.shows_trouble(run.counted, usual) {
-      result is some(stretch) and stretch.from >= run.from
+        and verdict.shows_trouble(other.counted, usual) {
+      result is some(pool) and pool.from >= other.from
     }
   }
 
   // A last minute that has the verdict by itself isn't pooled.
   claim if earliest < to and verdict.judge(minutes[to - 1], usual) == wanted {
-    result is some(stretch) and stretch.from == to - 1
+    result is some(pool) and pool.from == to - 1
   }
 
-  for from in reverse max(earliest, to - max_stretch)..to {
+  for from in reverse max(earliest, to - max_pool_minutes)..to {
     counted = tally.total(minutes[from..to])
-    if verdict.judge(counted, usual) == wanted { return Stretch { from, to, counted } }
+    if verdict.judge(counted, usual) == wanted { return Pool { from, to, counted } }
   }
 
   none
 }
 
 // Failing needs a strike in that very minute, and working a success. Each also needs enough
-// attempts in a stretch around it.
+// attempts in a pool around it.
 pub spec fn is_backed(reading: Reading, at: Int, minutes: [Tally], usual: Int) -> Bool {
   match reading {
-    :failing(stretch) => is_true_to(stretch, minutes)
-      and stretch.from <= at < stretch.to
+    :failing(pool) => is_true_to(pool, minutes)
+      and pool.from <= at < pool.to
       and minutes[at].faults + minutes[at].stuck > 0
-      and verdict.shows_trouble(stretch.counted, usual)
-    :working(stretch) => is_true_to(stretch, minutes)
-      and stretch.from <= at < stretch.to
+      and verdict.shows_trouble(pool.counted, usual)
+    :working(pool) => is_true_to(pool, minutes)
+      and pool.from <= at < pool.to
       and minutes[at].succeeded > 0
-      and verdict.shows_health(stretch.counted, usual)
+      and verdict.shows_health(pool.counted, usual)
     :suspect | :unclear => true
   }
 }
 
-spec fn is_true_to(stretch: Stretch, minutes: [Tally]) -> Bool {
-  stretch.from < stretch.to <= minutes.size
-    and stretch.to - stretch.from <= 10
-    and stretch.counted.succeeded
-      == minutes[stretch.from..stretch.to].sum(minute => minute.succeeded)
-    and stretch.counted.faults == minutes[stretch.from..stretch.to].sum(minute => minute.faults)
-    and stretch.counted.pending == minutes[stretch.from..stretch.to].sum(minute => minute.pending)
-    and stretch.counted.stuck == minutes[stretch.from..stretch.to].sum(minute => minute.stuck)
+spec fn is_true_to(pool: Pool, minutes: [Tally]) -> Bool {
+  pool.from < pool.to <= minutes.size
+    and pool.to - pool.from <= 10
+    and pool.counted.succeeded == minutes[pool.from..pool.to].sum(minute => minute.succeeded)
+    and pool.counted.faults == minutes[pool.from..pool.to].sum(minute => minute.faults)
+    and pool.counted.pending == minutes[pool.from..pool.to].sum(minute => minute.pending)
+    and pool.counted.stuck == minutes[pool.from..pool.to].sum(minute => minute.stuck)
 }
 
 // A minute that shows trouble or health by itself is never drowned out by those around it, and one
@@ -204,23 +204,23 @@ pub spec fn is_faithful(reading: Reading, minute: Tally, usual: Int) -> Bool {
 }
 
 spec fn fails_alone(reading: Reading) -> Bool {
-  reading is :failing(stretch) and stretch.to == stretch.from + 1
+  reading is :failing(pool) and pool.to == pool.from + 1
 }
 
-// Any run of up to ten minutes that shows trouble has a failing minute, wherever it begins.
+// Any pool of up to ten minutes that shows trouble has a failing minute, wherever it begins.
 pub spec fn misses_no_trouble(readings: [Reading], minutes: [Tally], usual: Int) -> Bool {
-  every run: Stretch {
-    if run.to <= readings.size
-        and is_true_to(run, minutes)
-        and verdict.shows_trouble(run.counted, usual) {
-      any at in run.from..run.to { readings[at] is :failing(_) }
+  every pool: Pool {
+    if pool.to <= readings.size
+        and is_true_to(pool, minutes)
+        and verdict.shows_trouble(pool.counted, usual) {
+      any at in pool.from..pool.to { readings[at] is :failing(_) }
     }
   }
 }
 
 spec fn spans_no_failure(reading: Reading, readings: [Reading]) -> Bool {
-  :working(stretch) = reading else return true
-  every at in stretch.from..stretch.to { readings.get(at) is not some(:failing(_)) }
+  :working(pool) = reading else return true
+  every at in pool.from..pool.to { readings.get(at) is not some(:failing(_)) }
 }
 
 // If no minute has too large a share of strikes, nor does their total.

@@ -83,11 +83,11 @@ test "a minute that decides by itself is never drowned out" (traffic: List<Traff
   }
 }
 
-test "no stretch of successes spans a failing minute" (traffic: List<Traffic>) {
+test "no pool of successes spans a failing minute" (traffic: List<Traffic>) {
   readings = read_minutes(traffic.map(minute => minute.counted), 200)
   for reading in readings {
-    :working(stretch) = reading else continue
-    expect not readings[stretch.from..stretch.to].any(other => other is :failing(_))
+    :working(pool) = reading else continue
+    expect not readings[pool.from..pool.to].any(other => other is :failing(_))
   }
 }
 

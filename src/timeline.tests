@@ -92,7 +92,7 @@ test "the 30 minutes run from a thin route's last failing minute, and not from i
 }
 
 // Its traffic, busy or thin, is on one gateway at a time, with a pause at each move. Thin minutes
-// at the end of a run that don't fill a pool aren't failing, so they're part of the pause.
+// before a move that don't fill a pool aren't failing, so they're part of the pause.
 test "a bank's outage is one incident, however its traffic is moved about" (seed: Int) {
   var rng = random.new(seed)
   start = rng.below(10)
