@@ -20,7 +20,13 @@ pub type Reading =
 // can hide it, and the successes from before an outage can't be used to show that it's over.
 //
 // Pools of good minutes overlap, so that it doesn't matter where the first one began. They don't
-// while the connection is down, so that no success counts twice towards a recovery.
+// while the connection is on trial, so that no success counts twice towards a recovery. A trial
+// lasts from a failing minute until five of the latest ten minutes since then are working.
+//
+// That isn't `Connection.is_down`, which is worked out from the finished readings and looks ahead.
+// It dates a recovery from the first of the five minutes, and allows none if a failure follows
+// within ten. A trial can only look back, and has to last until the fifth, or the other four could
+// reuse the first one's successes.
 pub fn read_minutes(minutes: [Tally], usual: Level) -> List<Reading> {
   claim result.size == minutes.size
   claim every at, reading in result { is_backed(reading, at, minutes, usual) }
@@ -28,7 +34,7 @@ pub fn read_minutes(minutes: [Tally], usual: Level) -> List<Reading> {
   claim every reading in result { spans_no_failure(reading, result) }
   claim misses_no_trouble(result, minutes, usual)
 
-  var readings = find_trouble(minutes, usual), earliest: Size = 0, down_since: Size? = none
+  var readings = find_trouble(minutes, usual), earliest: Size = 0, on_trial_since: Size? = none
   spec troubled = readings
   for last in 0..minutes.size {
     invariant readings.size == minutes.size and earliest <= last
@@ -44,15 +50,18 @@ pub fn read_minutes(minutes: [Tally], usual: Level) -> List<Reading> {
 
     if readings[last] is :failing(_) {
       earliest = last + 1
-      down_since = last
+      on_trial_since = last
     } else if shortest_with(:working, minutes, earliest, last + 1, usual) is some(pool)
         and not was_full_sooner(pool, minutes, usual) {
       for at in pool.from..pool.to {
         if verdict.looks_fine(minutes[at], usual) { readings[at] = :working(pool) }
       }
 
-      if down_since is some(failed) and has_held(readings[failed..last + 1]) { down_since = none }
-      if down_since is not none { earliest = last + 1 }
+      if on_trial_since is some(failed) and passes_trial(readings[failed..last + 1]) {
+        on_trial_since = none
+      }
+
+      if on_trial_since is not none { earliest = last + 1 }
     }
   }
 
@@ -67,7 +76,7 @@ fn was_full_sooner(pool: Pool, minutes: [Tally], usual: Level) -> Bool {
 }
 
 // The latest of these readings have enough working minutes for a recovery.
-fn has_held(readings: [Reading]) -> Bool {
+fn passes_trial(readings: [Reading]) -> Bool {
   readings.last_items(spell.hold_minutes).count(each => each is :working(_))
     >= spell.min_working_minutes
 }
