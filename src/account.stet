@@ -126,7 +126,7 @@ fn Account.stragglers(self, end: Size) -> List<Text> {
 fn Account.routes(self) -> List<Text> {
   match @incident.cause {
     :gateway(gateway) => @detours(feed.other(gateway), @banks_hit(gateway))
-    :bank(_) => ["No route {if @is_open() { "is" } else { "was" }} known to work."]
+    :bank(_) => ["No route {if @incident.is_open() { "is" } else { "was" }} known to work."]
     :connection(gateway, bank) => @detours(feed.other(gateway), [@state.banks[bank]])
   }
 }
@@ -144,7 +144,10 @@ fn Account.detours(self, other: Gateway, banks: [read Bank]) -> List<Text> {
 
   name = @name(other)
   groups = [
-    (if @is_open() { "Route: {name} works for" } else { "Route: {name} worked for" }, works),
+    (
+      if @incident.is_open() { "Route: {name} works for" } else { "Route: {name} worked for" },
+      works,
+    ),
     ("No route: {name} also had trouble with", troubled),
     ("Can't tell: the results through {name} are too few or too mixed for", unknown),
   ]
@@ -156,7 +159,7 @@ fn Account.detours(self, other: Gateway, banks: [read Bank]) -> List<Text> {
 // Sending a pending payment again by another route can pay twice.
 fn Account.caution(self) -> List<Text> {
   pending = @total().pending
-  if not @is_open() or pending == 0 { return [] }
+  if not @incident.is_open() or pending == 0 { return [] }
   ["Don't resend what's pending ({pending.with_commas()}): it may still go through."]
 }
 
@@ -175,8 +178,6 @@ fn Account.is_hit(self, gateway: Gateway, bank: Size, at: Size) -> Bool {
   @state.banks[bank].through(gateway).is_failing(at)
     and @incident.explains(@state, gateway, bank, at)
 }
-
-fn Account.is_open(self) -> Bool { @incident.spell.recovered is none }
 
 fn Account.end(self) -> Size { @incident.spell.recovered else @state.size }
 

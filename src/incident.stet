@@ -21,6 +21,8 @@ pub fn Cause.covers(self, gateway: Gateway, bank: Int) -> Bool {
 // in which it still explains a failure. `sightings` has the spell's failing minutes, in order.
 pub data Incident { cause: Cause, spell: Spell, reach: Spell, sightings: List<Size> }
 
+pub fn Incident.is_open(self) -> Bool { @spell.recovered is none }
+
 // Silence can keep an incident open for hours. That doesn't explain a new failure on a connection
 // that has worked well after the cause was last seen failing.
 pub fn Incident.explains(self, state: Board, gateway: Gateway, bank: Size, at: Size) -> Bool {

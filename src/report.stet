@@ -41,8 +41,7 @@ pub fn Report.new(feeds: Feeds, history: Period, span: Period) -> Report {
 pub fn Report.has_open_trouble(self) -> Bool {
   claim result != @is_all_over()
 
-  @incidents.any(incident => incident.spell.recovered is none)
-    or @count_now((route, at) => route.is_down(at)) > 0
+  @incidents.any(incident => incident.is_open()) or @count_now((route, at) => route.is_down(at)) > 0
 }
 
 // Every incident has ended, and every connection that failed has since recovered.
@@ -58,10 +57,14 @@ fn Report.count_now(self, passes: fn(Connection, Size) -> Bool) -> Int {
     + @state.banks.count(bank => passes(bank.b, last))
 }
 
+fn Report.account_of(self, incident: Incident) -> Account {
+  Account(incident, @watched, @feeds, @state)
+}
+
 pub fn Report.text(self) -> Text {
   var sections: List<List<Text>> = [@heading(), @summary()]
   for at, incident in @incidents {
-    story = Account(incident, @watched, @feeds, @state)
+    story = @account_of(incident)
     sections.push(["{at + 1}. {story.title()}"] + story.details().map(line => "   {line}"))
   }
 
@@ -107,8 +110,8 @@ fn Report.bad_news(self) -> List<Text> {
 
 fn Report.short_calls(self) -> List<Text> {
   @incidents
-    .filter(incident => incident.spell.recovered is none)
-    .map(incident => Account(incident, @watched, @feeds, @state).short_call())
+    .filter(incident => incident.is_open())
+    .map(incident => @account_of(incident).short_call())
 }
 
 fn Report.unread(self) -> Text {
@@ -136,7 +139,7 @@ fn Report.down_without_a_call(self) -> List<Text> {
 }
 
 fn Report.is_calling(self, matches: fn(Cause) -> Bool) -> Bool {
-  @incidents.any(incident => incident.spell.recovered is none and matches(incident.cause))
+  @incidents.any(incident => incident.is_open() and matches(incident.cause))
 }
 
 fn Report.heading(self) -> List<Text> {
@@ -164,10 +167,8 @@ fn Report.warnings(self, gateway: Gateway) -> List<Text> {
 fn Report.summary(self) -> List<Text> {
   var lines = List<Text>()
   for at, incident in @incidents {
-    if incident.spell.recovered is none {
-      lines.push(
-        "Call {Account(incident, @watched, @feeds, @state).whom_to_call()} (incident {at + 1})."
-      )
+    if incident.is_open() {
+      lines.push("Call {@account_of(incident).whom_to_call()} (incident {at + 1}).")
     }
   }
 

@@ -166,7 +166,7 @@ test "an open incident is dated no earlier than a failure that it has had no bre
   feeds = mixed_feeds(edit rng)
   findings = report_from(feeds, span.start)
   for incident in findings.incidents.filter(incident => incident.spell.recovered is none) {
-    story = Account(incident, findings.watched, feeds, findings.state).details().join("\n")
+    story = findings.account_of(incident).details().join("\n")
     dated = List
         .filled_by(span.end, at => "{period.time_text(at)}.")
         .find_where(time => story.contains(time))
