@@ -1,7 +1,8 @@
 // Warns of what can hide an outage from the timeline. Silence blames nobody, and nor do faults or
-// stuck results that are too thin to judge, but they aren't good news either.
+// stuck results that are too thin to judge, but they aren't good news either. Each function returns
+// the words that follow the gateway's name, or none if there's nothing to warn of.
 import ./board { Board }
-import ./feed { Feed, Gateway }
+import ./feed { Gateway }
 import ./period { Minute, Period }
 import ./reading
 import ./tally { Tally }
@@ -13,33 +14,8 @@ const grace_minutes = 5
 // How far back a gateway's thin connections are added up.
 const recent_minutes = 15
 
-// `is_called` says whether the whole gateway is being called.
-pub fn warnings(
-  state: Board,
-  gateway: Gateway,
-  source: Feed,
-  watched: Period,
-  span: Period,
-  is_called: Bool,
-) -> List<Text> {
-  var lines = List<Text>()
-  if source.problem is none and silence(state, gateway, watched) is some(words) {
-    lines.push("{source.name} {words}")
-  }
-
-  if backlog(state, gateway, source.stuck_after, watched, span) is some(words) {
-    lines.push("{source.name} {words}")
-  }
-
-  if not is_called and thin_failures(state, gateway) is some(words) {
-    lines.push("{source.name} {words}")
-  }
-
-  lines
-}
-
 // A gateway with no attempts at all gets no warning, since it counts as not read in full.
-fn silence(state: Board, gateway: Gateway, watched: Period) -> Text? {
+pub fn silence(state: Board, gateway: Gateway, watched: Period) -> Text? {
   for at in reverse 0..state.size {
     if state.banks.any(bank => bank.through(gateway).minutes[at].attempts() > 0) {
       if at >= state.size - grace_minutes { return none }
@@ -53,7 +29,13 @@ fn silence(state: Board, gateway: Gateway, watched: Period) -> Text? {
 // Looks for the minutes in which most of a connection's results are stuck, unless it was down,
 // since an incident tells of that. A short period has few or no minutes past the limit, so it goes
 // back far enough to have a pool's worth.
-fn backlog(state: Board, gateway: Gateway, limit: Size, watched: Period, span: Period) -> Text? {
+pub fn backlog(
+  state: Board,
+  gateway: Gateway,
+  limit: Size,
+  watched: Period,
+  span: Period,
+) -> Text? {
   start = (span.end - limit - reading.max_pool_minutes).clamp(watched.start, span.start)
   var stuck_minutes = List<Minute>(), names = List<Text>(), total = 0
   for bank in state.banks {
@@ -78,7 +60,7 @@ fn backlog(state: Board, gateway: Gateway, limit: Size, watched: Period, span: P
 
 // A gateway can fail every payment with no connection busy enough to judge. The minutes in which
 // one was down are left out, since an incident tells of those.
-fn thin_failures(state: Board, gateway: Gateway) -> Text? {
+pub fn thin_failures(state: Board, gateway: Gateway) -> Text? {
   var minutes = List<Tally>()
   for bank in state.banks {
     route = bank.through(gateway)

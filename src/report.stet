@@ -158,10 +158,17 @@ fn Report.heading(self) -> List<Text> {
   lines
 }
 
+// A gateway that couldn't be read may only look silent, and one that's being called is already
+// known to be failing.
 fn Report.warnings(self, gateway: Gateway) -> List<Text> {
+  source = @feeds.of(gateway)
   is_called = @is_calling(cause => cause == :gateway(gateway))
-  blind_spot.warnings(@state, gateway, @feeds.of(gateway), @watched, @span, is_called)
-    .map(warning => "Warning: {warning}")
+  blind_spots = [
+    if source.problem is none { blind_spot.silence(@state, gateway, @watched) } else { none },
+    blind_spot.backlog(@state, gateway, source.stuck_after, @watched, @span),
+    if is_called { none } else { blind_spot.thin_failures(@state, gateway) },
+  ]
+  blind_spots.filter_map(words => "Warning: {source.name} {try words}")
 }
 
 fn Report.summary(self) -> List<Text> {
