@@ -5,6 +5,7 @@ import ./feed { Feeds, Gateway }
 import ./incident { Incident, max_lag }
 import ./period { Period }
 import ./tally { Tally }
+import ./wording { figures_text, percent, shares_text }
 
 pub type Account { incident: read Incident, watched: Period, feeds: read Feeds, state: read Board }
 
@@ -199,20 +200,3 @@ fn Account.name(self, gateway: Gateway) -> Text { @feeds.of(gateway).name }
 fn Account.time(self, at: Size) -> Text { @watched.label(@watched.start + at) }
 
 fn names(banks: [read Bank]) -> Text { banks.map(bank => bank.name).join(", ") }
-
-// An incident has a failing minute, so it has attempts to divide by.
-fn figures_text(counted: Tally) -> Text {
-  share = percent(counted.strikes(), counted.evidence())
-  waiting = if counted.waiting() > 0 { ", {counted.waiting().with_commas()} waiting" } else { "" }
-  "{counted.strikes_text()} ({share}){waiting}"
-}
-
-// A stuck payment may still go through, so it has a share of its own and isn't called failed.
-fn shares_text(counted: Tally) -> Text {
-  [(counted.faults, "failed"), (counted.stuck, "stuck")]
-    .filter(((count, _)) => count > 0)
-    .map(((count, word)) => "{percent(count, counted.evidence())} {word}")
-    .join(", ")
-}
-
-fn percent(part: Int, whole: Int) -> Text { "{(F64(part) * 100.0 / F64(whole)).to_fixed(1)}%" }

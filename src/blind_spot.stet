@@ -7,6 +7,7 @@ import ./period { Minute, Period }
 import ./reading
 import ./tally { Tally }
 import ./verdict
+import ./wording { strikes_text }
 
 // It's normal for a gateway to have no rows for this long.
 const grace_minutes = 5
@@ -74,5 +75,5 @@ pub fn thin_failures(state: Board, gateway: Gateway) -> Text? {
     return none
   }
 
-  "has {recent.strikes_text()} in the last {recent_minutes} minutes, outside any incident."
+  "has {strikes_text(recent)} in the last {recent_minutes} minutes, outside any incident."
 }

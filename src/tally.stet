@@ -95,12 +95,6 @@ pub fn Tally.at_best(self) -> Tally {
   Tally { ..self, succeeded: @succeeded + @waiting(), pending: @stuck }
 }
 
-// A stuck payment may still go through, so it's shown apart from the faults.
-pub fn Tally.strikes_text(self) -> Text {
-  stuck = if @stuck > 0 { " and {@stuck.with_commas()} stuck" } else { "" }
-  "{@faults.with_commas()} faults{stuck} in {@evidence().with_commas()} attempts"
-}
-
 pub fn total(tallies: [Tally]) -> Tally {
   claim result.succeeded == tallies.sum(tally => tally.succeeded)
   claim result.mistakes == tallies.sum(tally => tally.mistakes)
