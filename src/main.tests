@@ -10,6 +10,23 @@ with scenarios
 
 // ## The fake gateways
 
+// The texts go in as they are, so a test can give any JSON for `outcomes`, and escapes in `name`.
+fn row_json(minute: Str, bank: Str, outcomes: Str, revision: Int = 1, name: Str? = none) -> Text {
+  naming = name.map(given => "\"bank_name\":\"{given}\",") else ""
+  "\{\"minute\":\"{minute}\",\"bank\":\"{bank}\",{naming}\"revision\":{revision},\"outcomes\":{outcomes}\}"
+}
+
+// `next` is JSON, and none leaves that field out.
+fn page_json(rows: [Text], next: Str? = none) -> Text {
+  ending = next.map(cursor => ",\"next\":{cursor}") else ""
+  "\{\"rows\":[{rows.join(",")}]{ending}\}"
+}
+
+// The gateway sends this page for every call, whatever was asked for.
+fn always_serve(gateway: Str, rows: [Text], next: Str? = none) {
+  set_peer_behavior(gateway, Behavior { body: page_json(rows, next) })
+}
+
 data Served { gateway: Text, at: Moment, json: Text }
 
 // Serves its rows in the order that they were added, a page at a time. `alpha_script` replaces
@@ -43,9 +60,7 @@ Gateways is Peers {
     first = request.query.get("cursor")?.trim_prefix("&+=").to_int() else 0
     end = min(first + @page_size, rows.size)
     next = if end < rows.size { "\"&+={end}\"" } else { "null" }
-    FakeResponse {
-      body: "\{\"rows\":[{rows[first..end].map(row => row.json).join(",")}],\"next\":{next}\}",
-    }
+    FakeResponse { body: page_json(rows[first..end].map(row => row.json), next) }
   }
 }
 
@@ -65,8 +80,7 @@ fn Gateways.add(
 ) {
   at = (time.parse("2027-03-01T09:00:00Z") else panic("it's a time")) - 1m * minutes_ago
   name = if bank == "057" { "Zenith" } else if bank == "058" { "GTBank" } else { "" }
-  json = "\{\"minute\":\"{at}\",\"bank\":\"{bank}\",\"bank_name\":\"{name}\",\"revision\":{revision},\"outcomes\":{outcomes}\}"
-  @rows.push(Served { gateway, at, json })
+  @rows.push(Served { gateway, at, json: row_json("{at}", bank, outcomes, revision, name) })
 }
 
 // Adds a bank's traffic through each gateway, with its last minute at 09:59 in Lagos.
@@ -87,15 +101,25 @@ fn Gateways.add_old_attempt(edit self, gateway: Str) { @add(gateway, "999", 20 *
 with Peers = Gateways {}
 
 fn with_gateways(scene: fn()) {
-  variables: [Str] = [
-    "GATEWAY_A_NAME=Alpha",
+  with_gateways_named(["GATEWAY_A_NAME=Alpha", "GATEWAY_B_NAME=Beta"], scene)
+}
+
+fn with_gateways_named(name_settings: [Str], scene: fn()) {
+  required: [Str] = [
     "GATEWAY_A_URL={peer_address("alpha")}",
     "GATEWAY_A_TOKEN=alpha-token",
-    "GATEWAY_B_NAME=Beta",
     "GATEWAY_B_URL={peer_address("beta")}",
     "GATEWAY_B_TOKEN=beta-token",
   ]
-  scenarios.run(main, autostart: false, settings: variables, scene)
+  scenarios.run(main, autostart: false, settings: required + name_settings, scene)
+}
+
+// Runs a command that has to be refused before any call, and returns how it ended.
+fn run_refused(command: Str) -> CommandResult {
+  since = checkpoint()
+  run = run_command(command)
+  expect run.exit_code == 2 and run.stdout == "" and since.outgoing_calls("GET").is_empty()
+  run
 }
 
 // Returns the words of a gateway's row in the table of totals.
@@ -191,11 +215,10 @@ test "it takes one attempt of any kind, in the period or the day before, to have
     ("03-01T08:59", `{"00":0}`, 3),
     ("03-01T08:59", `{}`, 3),
   )
-  row =
-    "\{\"minute\":\"2027-{minute}:00Z\",\"bank\":\"058\",\"revision\":1,\"outcomes\":{outcomes}\}"
+  row = row_json("2027-{minute}:00Z", "058", outcomes)
   with_gateways(() => {
     Peers.add(other, "058", 1, `{"00":5}`)
-    set_peer_behavior(empty, Behavior { body: "\{\"rows\":[{row}]\}" })
+    always_serve(empty, [row])
     run = run_command("")
     expect run.exit_code == exit_code and run.stdout.contains("INCOMPLETE") == (exit_code == 3)
   })
@@ -210,7 +233,7 @@ test "attempts that were revised away don't count as having been reported" {
 }
 
 test "a page that makes no sense is refused" {
-  row = `{"minute":"2027-03-01T08:00:00Z","bank":"058","revision":1,"outcomes":{"00":5}}`
+  row = row_json("2027-03-01T08:00:00Z", "058", `{"00":5}`)
   (good, bad) = each(
     (":00Z", ":30Z"),
     ("2027", "1969"),
@@ -224,9 +247,9 @@ test "a page that makes no sense is refused" {
   )
   with_gateways(() => {
     Peers.add_old_attempt("alpha")
-    set_peer_behavior("beta", Behavior { body: "\{\"rows\":[{row}]\}" })
+    always_serve("beta", [row])
     expect run_command("").exit_code == 0
-    set_peer_behavior("beta", Behavior { body: "\{\"rows\":[{row.replace(good, bad)}]\}" })
+    always_serve("beta", [row.replace(good, bad)])
     run = run_command("")
     expect run.exit_code == 3 and totals(run, "Beta") == "0 0 0 0 0 0"
     expect not run.stdout.contains("it reported no attempts")
@@ -257,16 +280,12 @@ test "a call is tried three times, and no more" {
 }
 
 test "rows that weren't asked for, or are sent for both periods, aren't counted twice" {
-  rows = ["09:00", "08:59", "08:50", "08:49"].map(minute => {
-    `{"minute":"2027-03-01TMINUTE:00Z","bank":"058","revision":1,"outcomes":{"00":5}}`.replace(
-      "MINUTE",
-      minute,
-    )
-  })
-
+  rows = ["09:00", "08:59", "08:50", "08:49"].map(
+    minute => row_json("2027-03-01T{minute}:00Z", "058", `{"00":5}`)
+  )
   with_gateways(() => {
     Peers.add_old_attempt("alpha")
-    set_peer_behavior("beta", Behavior { body: "\{\"rows\":[{rows.join(",")}],\"next\":\"\"\}" })
+    always_serve("beta", rows, next: `""`)
     run = run_command("--last 10m")
     expect run.exit_code == 0 and totals(run, "Beta") == "10 10 0 0 0 0"
   })
@@ -274,7 +293,7 @@ test "rows that weren't asked for, or are sent for both periods, aren't counted 
 
 test "pages that never end don't hang the command" {
   with_gateways(() => {
-    set_peer_behavior("alpha", Behavior { body: `{"rows":[],"next":"again"}` })
+    always_serve("alpha", [], next: `"again"`)
     expect run_command("").stdout.contains("its pages go round in a circle")
   })
 }
@@ -771,10 +790,10 @@ test "the short form writes a time as the report does" {
 
 test "the short form is one line, whatever a bank is called" {
   escape = each(`\n`, `\r`, `\u000b`, `\f`, `\u001b`, `\u0085`, `\u2028`, `\u2029`)
-  row = `{"minute":"2027-03-01T08:59:00Z","bank":"058","bank_name":"GT?Bank","revision":1,"outcomes":{"91":50}}`
+  row = row_json("2027-03-01T08:59:00Z", "058", `{"91":50}`, name: "GT{escape}Bank")
   with_gateways(() => {
     Peers.draw("033", "=", "=")
-    set_peer_behavior("beta", Behavior { body: "\{\"rows\":[{row.replace("?", escape)}]\}" })
+    always_serve("beta", [row])
     expect run_command("--short")
       == short_form(1, "Call Beta, about GT\u{fffd}Bank (058) (since 09:59, 100.0% failed).")
   })
@@ -838,12 +857,7 @@ test "--short works with the other options" {
 
 test "--short takes no value, and a bad option or setting is refused as it is without it" {
   bad = each("--last 0m", "--until 2027-03-02T00:00:00Z", "GATEWAY_A_TOKEN=", "--short=true", "yes")
-  with_gateways(() => {
-    since = checkpoint()
-    run = run_command("{bad} --short")
-    expect run.exit_code == 2 and run.stdout == "" and since.outgoing_calls("GET").is_empty()
-    expect run == run_command(bad)
-  })
+  with_gateways(() => { expect run_refused("{bad} --short") == run_command(bad) })
 }
 
 // ## Blind spots
@@ -1000,10 +1014,7 @@ test "a bad limit is named and refused before any call, even if it's overridden"
   limit = each("0m", "90s", "-5m", "5", "soon", "99999999999999h")
   override = each("", "--stuck-after 5m")
   with_gateways(() => {
-    since = checkpoint()
-    run = run_command("{name}={limit} {override}")
-    expect run.exit_code == 2 and run.stdout == "" and since.outgoing_calls("GET").is_empty()
-    expect run.stderr.contains(name)
+    expect run_refused("{name}={limit} {override}").stderr.contains(name)
   })
 }
 
@@ -1016,13 +1027,7 @@ test "--last and --until choose the minutes" {
 }
 
 test "the gateways' names and the time limit have defaults" {
-  variables: [Str] = [
-    "GATEWAY_A_URL={peer_address("alpha")}",
-    "GATEWAY_A_TOKEN=alpha-token",
-    "GATEWAY_B_URL={peer_address("beta")}",
-    "GATEWAY_B_TOKEN=beta-token",
-  ]
-  scenarios.run(main, autostart: false, settings: variables, () => {
+  with_gateways_named([], () => {
     Peers.add_old_attempt("alpha")
     for minutes_ago in 1..40 { Peers.add("beta", "058", minutes_ago, `{"00":1}`) }
     set_peer("beta", :slow(4s))
@@ -1043,31 +1048,24 @@ test "a blank name gets the default too" {
 }
 
 test "a bad option or setting exits with 2 before any call" {
-  with_gateways(() => {
-    since = checkpoint()
-    run = run_command(
-      each(
-        "--last 90s",
-        "--last 0m",
-        "--last 900000h",
-        "--timeout 0s",
-        "--until 2027-03-02T00:00:00Z",
-        "--until noon",
-        "GATEWAY_B_URL=nonsense",
-        "GATEWAY_A_TOKEN=",
-      )
-    )
-    expect run.exit_code == 2 and run.stdout == "" and since.outgoing_calls("GET").is_empty()
-  })
+  bad = each(
+    "--last 90s",
+    "--last 0m",
+    "--last 900000h",
+    "--timeout 0s",
+    "--until 2027-03-02T00:00:00Z",
+    "--until noon",
+    "GATEWAY_B_URL=nonsense",
+    "GATEWAY_A_TOKEN=",
+  )
+  with_gateways(() => { _ = run_refused(bad) })
 }
 
 test "one gateway's URL and token in both settings are refused" {
   url = peer_address("alpha") + each("", "/")
   with_gateways(() => {
     Peers.draw("058", "==XXX", "=====")
-    since = checkpoint()
-    run = run_command("GATEWAY_B_URL={url} GATEWAY_B_TOKEN=alpha-token")
-    expect run.exit_code == 2 and run.stdout == "" and since.outgoing_calls("GET").is_empty()
+    run = run_refused("GATEWAY_B_URL={url} GATEWAY_B_TOKEN=alpha-token")
     expect ["A_URL", "B_URL", "A_TOKEN", "B_TOKEN"].all(
       name => run.stderr.contains("GATEWAY_{name}")
     )
@@ -1087,17 +1085,16 @@ test "settings are refused just when their URLs and their tokens both match" {
   )
   token_b = each("secret", "Secret", "secret/", "secre")
   url = peer_address("alpha")
+  given = "GATEWAY_A_URL={url}{path_a} GATEWAY_A_TOKEN=secret GATEWAY_B_URL={url}{path_b} GATEWAY_B_TOKEN={token_b}"
   with_gateways(() => {
     Peers.serve_many_accounts()
     Peers.add("alpha", "058", 1, `{"00":5}`)
-    since = checkpoint()
-    run = run_command(
-      "GATEWAY_A_URL={url}{path_a} GATEWAY_A_TOKEN=secret GATEWAY_B_URL={url}{path_b} GATEWAY_B_TOKEN={token_b}"
-    )
-    expect not (run.stdout + run.stderr).contains("ecre")
     if is_same_url and token_b == "secret" {
-      expect run.exit_code == 2 and run.stdout == "" and since.outgoing_calls("GET").is_empty()
+      expect not run_refused(given).stderr.contains("ecre")
     } else {
+      since = checkpoint()
+      run = run_command(given)
+      expect not (run.stdout + run.stderr).contains("ecre")
       expect run.exit_code == 0 and since.outgoing_calls("GET").size == 4
       expect totals(run, "Alpha") == "5 5 0 0 0 0" and totals(run, "Beta") == "5 5 0 0 0 0"
     }
