@@ -339,7 +339,7 @@ test "unknown codes are listed, without their control characters" {
 
 // ## The timeline
 
-test "a morning with each kind of incident" {
+test "the whole report is right for a morning with each kind of incident" {
   with_gateways(() => {
     Peers.draw("057", "==XXX=====================XXXX", "==XXX=========================")
     Peers.draw("058", "==========XX==============XXXX", "==============================")
@@ -487,7 +487,7 @@ test "nothing is said of resending if the incident is over, or its figures have 
   })
 }
 
-test "a connection that always leaves some results stuck is compared with that" {
+test "a connection's usual level includes the results that it always leaves stuck" {
   with_gateways(() => {
     Peers.add_old_attempt("beta")
     Peers.add("alpha", "058", 6, `{"00":800,"09":200}`)
@@ -548,7 +548,7 @@ test "a gateway's incident that's only open for want of traffic doesn't hide a b
   })
 }
 
-test "a gateway's recovery doesn't speak for its silent connections" {
+test "a gateway's recovery doesn't clear its silent connections" {
   with_gateways(() => {
     fine = "=".repeat(16)
     for bank in ["011", "033"] { Peers.draw(bank, "=XX=============", fine) }
@@ -667,7 +667,7 @@ test "a busy route that can't be judged isn't just said to have too few results"
   })
 }
 
-test "nor is a busy route whose results are waiting on a slow gateway" {
+test "a busy route that's waiting on a slow gateway isn't just said to have too few results" {
   with_gateways(() => {
     Peers.draw("058", each("=====XXXXX", "XXXXX====="), "")
     for minutes_ago in 1..=10 { Peers.add("beta", "058", minutes_ago, `{"00":800,"09":200}`) }
@@ -905,7 +905,7 @@ test "stuck results that are too thin to judge are pointed out, but blame nobody
   })
 }
 
-test "the warning leaves out the minutes when a connection was down" {
+test "the warning about stuck results leaves out the minutes when a connection was down" {
   with_gateways(() => {
     for minutes_ago in 41..=60 { Peers.add("alpha", "057", minutes_ago, `{"09":1}`) }
     Peers.draw("057", "=P" + "_".repeat(30), "=")
@@ -968,7 +968,7 @@ test "a gateway that fails every payment is pointed out, though no connection ca
   })
 }
 
-test "that warning takes 20 faults and stuck results, and over half of the attempts" {
+test "a warning about the last 15 minutes takes 20 faults and stuck results, and over half" {
   (faults, succeeded, is_warned) = each((9, 0, false), (10, 19, true), (10, 20, false))
   with_gateways(() => {
     Peers.draw("011", ",".repeat(faults), ".")
@@ -1037,7 +1037,7 @@ test "the gateways' names and the time limit have defaults" {
   })
 }
 
-test "a blank name gets the default too" {
+test "a gateway whose name is blank gets the default name" {
   with_gateways(() => {
     Peers.draw("058", "X", "=")
     Peers.draw("057", "=", "X")
