@@ -1,39 +1,7 @@
 import random
 import ./feed { Feed }
-import ./ledger { Entry, Slot }
-import ./sketch { Traffic }
+import ./random_feeds { Kind, as_of_the_end, codes, draw, revised, span }
 import ./tally { Tally }
-
-const codes = ["011", "033", "044", "057"]
-const span = Period { start: 5, end: 45 }
-
-fn random_limit(edit rng: random.Rng) -> Size {
-  rng.choice([1, 2, 3, 5, 5, 12, 60]) else panic("there are limits")
-}
-
-// Each connection has runs of every kind of traffic, and now and then all of them go down together.
-fn random_feed(name: Str, edit rng: random.Rng) -> Feed {
-  var source = Feed { name, stuck_after: random_limit(edit rng) }
-  outage_start = rng.below(80)
-  for bank in codes {
-    var traffic = Traffic.busy
-    for minute in 0..span.end {
-      if rng.chance(0.15) {
-        traffic = rng.choice(Traffic.all) else panic("there are kinds")
-      }
-
-      is_out = outage_start <= minute < outage_start + 4
-      counted = if is_out { Traffic.busy_faults.counted } else { traffic.counted }
-      source.ledger.record(Slot { bank, minute }, Entry { revision: 1, tally: counted })
-    }
-  }
-
-  source
-}
-
-fn as_of_the_end(counted: Tally, minute: Int, limit: Int) -> Tally {
-  Tally { ..counted, stuck: if minute + 1 + limit <= span.end { counted.pending } else { 0 } }
-}
 
 // Adds up the gateway's own rows for the minutes `from..to`.
 fn raw(source: Feed, bank: Size, from: Int, to: Int, field: fn(Tally) -> Int) -> Int {
@@ -48,7 +16,7 @@ fn raw(source: Feed, bank: Size, from: Int, to: Int, field: fn(Tally) -> Int) ->
 
 test "whatever the traffic, the gateways' own rows bear the report out" (seed: Int) {
   var rng = random.new(seed)
-  feeds = Feeds { a: random_feed("Alpha", edit rng), b: random_feed("Beta", edit rng) }
+  feeds = draw(:varied, :varied, edit rng)
   findings = Report(feeds, Period { start: 0, end: span.start }, span)
   expect findings.text().count("OPEN") == findings.text().count("Call ")
 
@@ -82,34 +50,6 @@ test "whatever the traffic, the gateways' own rows bear the report out" (seed: I
   }
 }
 
-// One outage hits each connection a few minutes apart, and some of them stay silent after it.
-fn ragged_feed(name: Str, edit rng: random.Rng) -> Feed {
-  var source = Feed { name }
-  outage_start = rng.below(40)
-  for bank in codes {
-    start = outage_start + rng.below(6)
-    end = start + 1 + rng.below(5)
-    afterward = if rng.chance(0.3) { Traffic.silent } else { Traffic.busy }
-    for minute in 0..span.end {
-      traffic = if minute < start {
-        Traffic.busy
-      } else if minute < end {
-        Traffic.busy_faults
-      } else {
-        afterward
-      }
-
-      source.ledger.record(Slot { bank, minute }, Entry { revision: 1, tally: traffic.counted })
-    }
-  }
-
-  source
-}
-
-fn mixed_feeds(edit rng: random.Rng) -> Feeds {
-  Feeds { a: ragged_feed("Alpha", edit rng), b: random_feed("Beta", edit rng) }
-}
-
 fn report_from(feeds: Feeds, start: period.Minute) -> Report {
   Report(feeds, Period { start: 0, end: start }, Period { start, end: span.end })
 }
@@ -123,7 +63,7 @@ test "the printed timeline names each bank that failed in the period, or is sile
   seed: Int,
 ) {
   var rng = random.new(seed)
-  feeds = mixed_feeds(edit rng)
+  feeds = draw(:ragged, :varied, edit rng)
   start = rng.below(span.end)
   text = report_from(feeds, start).text()
   for source in [feeds.a, feeds.b] {
@@ -143,7 +83,7 @@ test "a route that's printed as working has fresh successes, and no fresh outage
   seed: Int,
 ) {
   var rng = random.new(seed)
-  feeds = mixed_feeds(edit rng)
+  feeds = draw(:ragged, :varied, edit rng)
   text = report_from(feeds, span.start).text()
   for source in [feeds.a, feeds.b] {
     for line in text.lines().filter(line => line.contains("Route: {source.name} works")) {
@@ -163,7 +103,7 @@ test "an open incident is dated no earlier than a failure that it has had no bre
   seed: Int,
 ) {
   var rng = random.new(seed)
-  feeds = mixed_feeds(edit rng)
+  feeds = draw(:ragged, :varied, edit rng)
   findings = report_from(feeds, span.start)
   for incident in findings.incidents.filter(incident => incident.spell.recovered is none) {
     story = findings.account_of(incident).details().join("\n")
@@ -187,44 +127,25 @@ test "an open incident is dated no earlier than a failure that it has had no bre
 
 test "customers' mistakes change no incident" (seed: Int) {
   var rng = random.new(seed)
-  feeds = mixed_feeds(edit rng)
-  careless = Feeds { a: with_mistakes(feeds.a, edit rng), b: with_mistakes(feeds.b, edit rng) }
+  feeds = draw(:ragged, :varied, edit rng)
+  careless = revised(feeds, was => Tally { ..was, mistakes: rng.below(200) })
   expect report_from(careless, span.start).incidents == report_from(feeds, span.start).incidents
-}
-
-fn with_mistakes(source: Feed, edit rng: random.Rng) -> Feed {
-  var changed = Feed { name: source.name, stuck_after: source.stuck_after }
-  for slot, entry in source.ledger.entries {
-    counted = Tally { ..entry.tally, mistakes: rng.below(200) }
-    changed.ledger.record(slot, Entry { ..entry, tally: counted })
-  }
-
-  changed
 }
 
 test "revising stuck results to faults changes no incident, no route and no exit code" (seed: Int) {
   var rng = random.new(seed)
-  feeds = Feeds { a: random_feed("Alpha", edit rng), b: random_feed("Beta", edit rng) }
-  revised = Feeds { a: stuck_to_faults(feeds.a, edit rng), b: stuck_to_faults(feeds.b, edit rng) }
+  feeds = draw(:varied, :varied, edit rng)
+  failed = revised(feeds, was => {
+    moved = rng.choice([0, rng.below(was.stuck + 1), was.stuck]) else panic("there are choices")
+    Tally { ..was, faults: was.faults + moved, pending: was.pending - moved, stuck: 0 }
+  })
+
   start = rng.below(span.end)
   before = report_from(feeds, start)
-  after = report_from(revised, start)
+  after = report_from(failed, start)
   expect after.incidents == before.incidents
   expect after.has_open_trouble() == before.has_open_trouble()
   expect conclusions(after.text()) == conclusions(before.text())
-}
-
-// Revises none, some or all of each minute's stuck results.
-fn stuck_to_faults(source: Feed, edit rng: random.Rng) -> Feed {
-  var changed = Feed { name: source.name, stuck_after: source.stuck_after }
-  for slot, entry in source.ledger.entries {
-    was = as_of_the_end(entry.tally, slot.minute, source.stuck_after)
-    moved = rng.choice([0, rng.below(was.stuck + 1), was.stuck]) else panic("there are choices")
-    counted = Tally { ..was, faults: was.faults + moved, pending: was.pending - moved, stuck: 0 }
-    changed.ledger.record(slot, Entry { revision: 2, tally: counted })
-  }
-
-  changed
 }
 
 // Leaves out the lines that tell faults from stuck results.
@@ -237,29 +158,15 @@ fn conclusions(text: Str) -> List<Text> {
 
 test "nobody is blamed for waiting results, however many there are" (seed: Int) {
   var rng = random.new(seed)
-  feeds = Feeds { a: only_waiting("Alpha", edit rng), b: only_waiting("Beta", edit rng) }
+  feeds = draw(:only_waiting, :only_waiting, edit rng)
   findings = report_from(feeds, span.start)
   expect findings.incidents.is_empty() and not findings.has_open_trouble()
   expect not findings.text().contains("stuck pending")
 }
 
-// Every attempt succeeds, except that any number are pending in the minutes within the limit.
-fn only_waiting(name: Str, edit rng: random.Rng) -> Feed {
-  var source = Feed { name, stuck_after: random_limit(edit rng) }
-  for bank in codes {
-    for minute in 0..span.end {
-      pending = if minute >= span.end - source.stuck_after { rng.below(200) } else { 0 }
-      counted = Tally { succeeded: rng.below(30), pending }
-      source.ledger.record(Slot { bank, minute }, Entry { revision: 1, tally: counted })
-    }
-  }
-
-  source
-}
-
 test "it doesn't matter which gateway is A" (seed: Int) {
   var rng = random.new(seed)
-  feeds = mixed_feeds(edit rng)
+  feeds = draw(:ragged, :varied, edit rng)
   swapped = Feeds { a: feeds.b, b: feeds.a }
   text = report_from(feeds, span.start).text()
   swapped_text = report_from(swapped, span.start).text()
@@ -273,16 +180,6 @@ fn unnumbered_lines(text: Str) -> List<Text> {
     .sorted()
 }
 
-fn any_feeds(edit rng: random.Rng) -> Feeds {
-  b = match rng.below(3) {
-    0 => random_feed("Beta", edit rng)
-    1 => ragged_feed("Beta", edit rng)
-    else => only_waiting("Beta", edit rng)
-  }
-
-  Feeds { a: ragged_feed("Alpha", edit rng), b }
-}
-
 // Returns whom the text says to call. `ending` is what follows each name.
 fn calls_in(text: Str, ending: Str) -> List<Text> {
   text.split_text("Call ").list()[1..].map(call => Text(call.cut_text(ending).0))
@@ -290,14 +187,14 @@ fn calls_in(text: Str, ending: Str) -> List<Text> {
 
 test "the short form makes the report's calls, in the same order" (seed: Int) {
   var rng = random.new(seed)
-  feeds = any_feeds(edit rng)
+  feeds = draw(:ragged, each(Kind.varied, :ragged, :only_waiting), edit rng)
   findings = report_from(feeds, rng.below(span.end))
   expect calls_in(findings.short_line(), " (since ") == calls_in(findings.text(), " (incident ")
 }
 
 test "the short form is all clear just when the report has nothing to worry about" (seed: Int) {
   var rng = random.new(seed)
-  var feeds = any_feeds(edit rng)
+  var feeds = draw(:ragged, each(Kind.varied, :ragged, :only_waiting), edit rng)
   if rng.chance(0.1) { feeds.a.problem = "it's down" }
   if rng.chance(0.1) { feeds.b.problem = "it's down" }
   findings = report_from(feeds, rng.below(span.end))
@@ -311,7 +208,7 @@ test "the short form accounts for each connection that's down, and ends with eac
   seed: Int,
 ) {
   var rng = random.new(seed)
-  feeds = any_feeds(edit rng)
+  feeds = draw(:ragged, each(Kind.varied, :ragged, :only_waiting), edit rng)
   findings = report_from(feeds, rng.below(span.end))
   line = findings.short_line()
   warnings = findings.text().lines().filter(each => each.starts_with("Warning"))
@@ -327,29 +224,6 @@ test "the short form accounts for each connection that's down, and ends with eac
       expect line.contains("{name} to {bank.name}") == (is_down and not is_called)
     }
   }
-}
-
-// Most connections are too thin to judge, and some are busy. Any share of the attempts goes wrong.
-fn thin_feed(name: Str, edit rng: random.Rng) -> Feed {
-  var source = Feed { name, stuck_after: random_limit(edit rng) }
-  bad_share = rng.float().sqrt()
-  for bank in codes {
-    busy_from = if rng.chance(0.3) { 25 + rng.below(20) } else { span.end }
-    for minute in 0..span.end {
-      attempts = if minute >= busy_from { 30 } else { 1 }
-      counted = if not rng.chance(bad_share) {
-        Tally { succeeded: attempts, mistakes: rng.below(9) }
-      } else if rng.chance(0.7) {
-        Tally { faults: attempts }
-      } else {
-        Tally { pending: attempts }
-      }
-
-      source.ledger.record(Slot { bank, minute }, Entry { revision: 1, tally: counted })
-    }
-  }
-
-  source
 }
 
 // Adds up a gateway's own rows for the last 15 minutes, apart from those of a connection that's
@@ -369,7 +243,7 @@ fn lately(findings: Report, gateway: Gateway, field: fn(Tally) -> Int) -> Int {
 
 test "a gateway that mostly fails outside its incidents is either called or warned of" (seed: Int) {
   var rng = random.new(seed)
-  feeds = Feeds { a: thin_feed("Alpha", edit rng), b: thin_feed("Beta", edit rng) }
+  feeds = draw(:thin, :thin, edit rng)
   findings = report_from(feeds, rng.below(span.end))
   line = findings.short_line()
   var warned = 0
@@ -391,53 +265,15 @@ test "a gateway that mostly fails outside its incidents is either called or warn
   expect line.count("outside any incident") == warned
 }
 
-// Three of five banks go down at some point. The other two are healthy, busy or thin, but may have
-// had a bad minute. Within the limit, some or all of what will succeed is still waiting.
-fn slow_feed(name: Str, edit rng: random.Rng) -> Feed {
-  var source = Feed { name, stuck_after: 5 + rng.below(20) }
-  outage_start = 20 + rng.below(25)
-  for position in 0..5 {
-    busiest = rng.choice([1, 4, 100]) else panic("there are rates")
-    waiting_share = rng.choice([0.1, 0.5, 1.0]) else panic("there are shares")
-    bad_minute = rng.below(2 * span.end)
-    for minute in 0..span.end {
-      is_bad = if position < 3 { minute >= outage_start } else { minute == bad_minute }
-      var counted = if is_bad { Traffic.busy_faults.counted } else { Tally {} }
-      for _ in 0..busiest {
-        if rng.chance(0.02) {
-          counted.faults += 1
-        } else if minute >= span.end - source.stuck_after and rng.chance(waiting_share) {
-          counted.pending += 1
-        } else {
-          counted.succeeded += 1
-        }
-      }
-
-      source.ledger.record(
-        Slot { bank: "{position}", minute },
-        Entry { revision: 1, tally: counted },
-      )
-    }
-  }
-
-  source
-}
-
-fn waiting_to_successes(source: Feed) -> Feed {
-  var changed = Feed { name: source.name, stuck_after: source.stuck_after }
-  for slot, entry in source.ledger.entries {
-    was = as_of_the_end(entry.tally, slot.minute, source.stuck_after)
-    counted = Tally { ..was, succeeded: was.succeeded + was.waiting(), pending: was.stuck }
-    changed.ledger.record(slot, Entry { revision: 2, tally: counted })
-  }
-
-  changed
-}
-
 test "a gateway is only blamed if it still would be once its waiting results succeed" (seed: Int) {
   var rng = random.new(seed)
-  feeds = Feeds { a: slow_feed("Alpha", edit rng), b: slow_feed("Beta", edit rng) }
-  settled = Feeds { a: waiting_to_successes(feeds.a), b: waiting_to_successes(feeds.b) }
+  feeds = draw(:slow, :slow, edit rng)
+  settled = revised(feeds, was => Tally {
+    ..was,
+    succeeded: was.succeeded + was.waiting(),
+    pending: was.stuck,
+  })
+
   later = report_from(settled, span.start).incidents
   for incident in report_from(feeds, span.start).incidents
       .filter(each => each.cause is :gateway(_)) {
