@@ -2,7 +2,8 @@
 
     python3 demo/gateways.py COMMAND [ARGUMENT...]
 
-serves them on this machine, runs the command against them, and stops.
+serves them on this machine, runs the command against them, and stops. Their outages come just before
+the command's `--until TIME`, or before now if it has none, so a given time always gets the same rows.
 """
 import datetime
 import functools
@@ -110,4 +111,7 @@ def minute_of(text):
 if __name__ == "__main__":
     if len(sys.argv) < 2:
         sys.exit(__doc__)
-    sys.exit(Gateways().run(sys.argv[1:]).returncode)
+    served, command = Gateways(), sys.argv[1:]
+    if "--until" in command[:-1]:
+        served.now = minute_of(command[command.index("--until") + 1])
+    sys.exit(served.run(command).returncode)

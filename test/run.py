@@ -3,11 +3,14 @@
 import os
 import pathlib
 import re
+import shlex
 import subprocess
 import sys
+import textwrap
 
 sys.dont_write_bytecode = True
-sys.path.insert(0, str(pathlib.Path(__file__).resolve().parent.parent / "demo"))
+PROJECT = pathlib.Path(__file__).resolve().parent.parent
+sys.path.insert(0, str(PROJECT / "demo"))
 import gateways
 
 PROGRAM = os.environ["PROGRAM"]
@@ -34,6 +37,15 @@ def check_demo():
         "11:38, OPEN: connection from Alpha to UBA (033)",
     ], result.stdout
     assert "Route: Beta works for UBA (033)." in result.stdout, result.stdout
+
+
+def check_the_example_in_the_readme():
+    readme = (PROJECT / "README.md").read_text()
+    words = shlex.split(re.search(r"^    (python3 demo/.*)", readme, re.MULTILINE)[1])
+    command = [PROGRAM if word == "tmp/main" else word for word in words]
+    result = subprocess.run(command, cwd=PROJECT, capture_output=True, text=True)
+    assert result.returncode == 1 and result.stdout, result
+    assert f"\n\n{textwrap.indent(result.stdout, '    ')}\n" in readme, result.stdout
 
 
 def check_a_large_calm_day():
@@ -68,6 +80,7 @@ def check_usage():
 
 
 check_demo()
+check_the_example_in_the_readme()
 check_a_large_calm_day()
 check_a_row_of_absurd_counts()
 check_usage()
