@@ -132,10 +132,10 @@ It begins by judging each connection, a minute at a time.
 - It takes 20 attempts to have **enough** to judge, not counting customer mistakes. A minute with fewer
   is **thin**. Thin minutes are **pooled**, which means that up to ten in a row are added up and judged
   together.
-- A minute is **failing** if its share is 10 points or more above usual, and far beyond chance, even if
-  all of its waiting results succeed.
-- A minute is **working** if its share is at most 5 points above usual, even if all of its waiting
-  results fail. Any other minute is unclear.
+- Given enough attempts, a minute or a pool is **failing** if its share is 10 points or more above
+  usual, and far beyond chance, even if all of its waiting results succeed.
+- Given enough, it's **working** if its share is at most 5 points above usual, even if all of its
+  waiting results fail. Anything else is unclear.
 - A connection has **recovered** when it has five working minutes within ten, with no failing one among
   them. A bank has recovered when either route works, and a gateway when at least as many of its
   connections work as are still down.
